@@ -1,0 +1,157 @@
+// One visit to a well: chalk every jar's size on it, and then water the camels.
+import ./algebra { Observation, observe }
+import ./deal { Deal, max_camels }
+import ./jars { Jar, Jars, Liters, Move, max_jars }
+import ./ledger { Guess, Ledger, explains, replay }
+
+pub type Camel = Int where 0 <= it < max_camels
+
+// By day a size is chalked as soon as it's proven. By night the player has to name it.
+pub type Light = day | night
+
+pub type Act = move(Move) | offer(jar: Jar, camel: Camel) | chalk(Guess) | ask
+
+// What came of an act.
+pub type Report =
+  | moved(Observation)
+  | pointless(Move)
+  | drank(jar: Jar, camel: Camel)
+  | spat(jar: Jar, camel: Camel)
+  | too_soon
+  | not_thirsty(Camel)
+  | chalked(Guess)
+  | contradicted(Guess)
+  | unproven(Guess)
+  | asked
+
+// The real sizes are private, so the page can't show one before it has been chalked.
+pub type Game {
+  deal: Deal,
+  jars: Jars,
+  is_chalked: [Bool; max_jars] = [false; max_jars],
+  pub readonly light: Light,
+  pub readonly ledger: Ledger,
+  pub readonly drunk: [Liters; max_camels] = [0, 0, 0],
+  pub readonly wrong_guesses: List<Guess> = [],
+  pub readonly moves: Int = 0,
+}
+  // The ledger never rules out the truth.
+  claim @ledger.possible.has(@deal.sizes)
+  claim @jars == replay(@deal.sizes, @ledger.seen)
+  // A size is chalked only when the pours leave no other.
+  claim every jar in 0..max_jars {
+    if @is_chalked[jar] {
+      every sizes in @ledger.possible { sizes[jar] == @deal.sizes[jar] }
+    }
+  }
+  // A camel has had its exact ration, or nothing.
+  claim every camel in 0..max_camels {
+    @drunk[camel] == 0 or @deal.rations().get(camel) == @drunk[camel]
+  }
+
+pub fn Game.new(deal: Deal, light: Light) -> Game {
+  var game = Game { deal, jars: Jars(deal.sizes), light, ledger: Ledger(deal.terms) }
+  game.chalk_what_is_proven()
+  game
+}
+
+pub fn Game.jar_count(self) -> Int { @deal.terms.jar_count }
+pub fn Game.rations(self) -> List<Liters> { @deal.rations() }
+
+pub fn Game.chalked_size(self, jar: Jar) -> Liters? {
+  if @is_chalked[jar] { @deal.sizes[jar] } else { none }
+}
+
+// The jars as they stand, once nothing about them is a secret.
+pub fn Game.known_jars(self) -> Jars? {
+  if @is_chalked.has(false) { none } else { @jars }
+}
+
+pub fn Game.is_empty(self, jar: Jar) -> Bool { @jars.is_empty(jar) }
+pub fn Game.is_full(self, jar: Jar) -> Bool { @jars.is_full(jar) }
+
+pub fn Game.is_thirsty(self, camel: Camel) -> Bool {
+  camel < @rations().size and @drunk[camel] == 0
+}
+
+pub fn Game.is_won(self) -> Bool { @drunk.count(liters => liters > 0) == @rations().size }
+
+pub fn Game.play(edit self, act: Act) -> Report {
+  report = match act {
+    :move(move) => @move_water(move)
+    :offer(jar, camel) => @offer(jar, camel)
+    :chalk(guess) => @chalk(guess)
+    :ask => Report.asked
+  }
+
+  if costs_a_move(report) { @moves += 1 }
+  report
+}
+
+fn costs_a_move(report: Report) -> Bool {
+  match report {
+    :moved(_) | :drank(_, _) | :spat(_, _) | :contradicted(_) | :unproven(_) | :asked => true
+    :pointless(_) | :too_soon | :not_thirsty(_) | :chalked(_) => false
+  }
+}
+
+fn Game.move_water(edit self, move: Move) -> Report {
+  claim @deal == old @deal and @drunk == old @drunk and @jars == (old @jars).after(move)
+
+  if not @jars.is_changed_by(move) { return :pointless(move) }
+  observation = observe(@jars, move)
+  @jars = @jars.after(move)
+  @ledger.record(observation)
+  if @light == :day { @chalk_what_is_proven() }
+  :moved(observation)
+}
+
+fn Game.offer(edit self, jar: Jar, camel: Camel) -> Report {
+  spec is_exact = (old @rations()).get(camel) == old @jars.water[jar]
+  spec is_deduced = every each in 0..max_jars { old @is_chalked[each] }
+  claim (result is :drank(_, _)) == (is_exact and is_deduced and old @drunk[camel] == 0)
+  claim if result is :drank(_, _) {
+    @drunk[camel] == old @jars.water[jar] and @jars.is_empty(jar)
+  } else {
+    identical(self, old self)
+  }
+
+  if not @is_thirsty(camel) { return :not_thirsty(camel) }
+  if @known_jars() is none { return :too_soon }
+  liters = @jars.water[jar]
+  if liters != @rations()[camel] { return :spat(jar, camel) }
+  _ = @move_water(:empty(jar))
+  @drunk[camel] = liters
+  :drank(jar, camel)
+}
+
+// A lucky guess is refused like any other that's still open, so guessing gives nothing away.
+fn Game.chalk(edit self, guess: Guess) -> Report {
+  claim (result is :chalked(_))
+    == every sizes in @ledger.possible { sizes[guess.jar] == guess.size }
+
+  if @ledger.proven_size(guess.jar) == guess.size {
+    @is_chalked[guess.jar] = true
+    return :chalked(guess)
+  }
+
+  if @ledger.can_be(guess.jar, guess.size) { return :unproven(guess) }
+  @wrong_guesses.push(guess)
+  :contradicted(guess)
+}
+
+fn Game.chalk_what_is_proven(edit self) {
+  claim identical(self, Game { ..old self, is_chalked: @is_chalked })
+
+  for jar in 0..max_jars {
+    if @ledger.proven_size(jar) is not none { @is_chalked[jar] = true }
+  }
+}
+
+// Whether the page shows this size crossed out.
+pub fn Game.is_struck(self, guess: Guess) -> Bool {
+  claim if result { @deal.sizes[guess.jar] != guess.size }
+
+  is_shown = @light == :day or @is_chalked[guess.jar] or @wrong_guesses.has(guess)
+  is_shown and not @ledger.can_be(guess.jar, guess.size)
+}

@@ -1,0 +1,69 @@
+import ./terms { Terms }
+
+// Of the sizes 4 and 5, only 5 makes two riddles beside a 3. They are 1 and 4 liters.
+fn three_and_five(light: Light) -> Game {
+  Game(Deal(Terms { jar_count: 2, smallest: 3, largest: 5 }, 2, 0), light)
+}
+
+fn Game.make(edit self, moves: [Move]) {
+  for move in moves { _ = @play(:move(move)) }
+}
+
+fn Game.camel_wanting(self, liters: Liters) -> Camel {
+  @rations().find(liters) else panic("none does")
+}
+
+// These prove the size, and leave 3 liters in the small jar and 4 in the large one.
+const proof_of_five: List<Move> = [
+  :fill(1), :pour(1, 0), :empty(0), :pour(1, 0), :fill(1), :pour(1, 0), :empty(0), :pour(1, 0),
+  :pour(0, 1), :fill(0),
+]
+
+test "by day, a size is chalked by the pour that proves it" {
+  var game = three_and_five(:day)
+  game.make(proof_of_five[..7])
+  expect game.chalked_size(0) == 3 and game.chalked_size(1) is none
+  game.make(proof_of_five[7..8])
+  expect game.chalked_size(1) == 5 and game.moves == 8
+}
+
+test "a move that shifts no water is free" {
+  var game = three_and_five(:day)
+  expect game.play(:move(:pour(0, 1))) == :pointless(:pour(0, 1))
+  expect game.moves == 0 and game.ledger.lines.is_empty()
+}
+
+test "no camel drinks before the sizes are known, even from the right measure" {
+  var game = three_and_five(:day)
+  game.make(proof_of_five[..6])
+  expect game.jars.water[1] == 4
+  expect game.play(:offer(1, game.camel_wanting(4))) == :too_soon
+}
+
+test "a camel drinks its exact ration once, and spits at any other" {
+  var game = three_and_five(:day)
+  game.make(proof_of_five)
+  (one, four) = (game.camel_wanting(1), game.camel_wanting(4))
+  expect game.play(:offer(1, one)) == :spat(1, one)
+  expect game.play(:offer(1, four)) == :drank(1, four)
+  expect game.play(:offer(0, four)) == :not_thirsty(four)
+  expect game.is_empty(1) and game.moves == 12 and not game.is_won()
+
+  game.make([:pour(0, 1), :fill(0), :pour(0, 1)])
+  expect game.play(:offer(0, one)) == :drank(0, one)
+  expect game.is_won()
+}
+
+test "by night, the player chalks a size, and only once it's proven" {
+  var game = three_and_five(:night)
+  (four, five) = (Guess { jar: 1, size: 4 }, Guess { jar: 1, size: 5 })
+  expect game.play(:chalk(five)) == :unproven(five)
+  expect game.play(:chalk(four)) == :unproven(four)
+
+  game.make(proof_of_five)
+  expect game.chalked_size(1) is none and not game.is_struck(four)
+  expect game.play(:chalk(four)) == :contradicted(four)
+  expect game.is_struck(four)
+  expect game.play(:chalk(five)) == :chalked(five)
+  expect game.chalked_size(1) == 5 and game.moves == 13
+}
