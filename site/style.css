@@ -23,3 +23,9 @@
 }
 
 .page h1 { margin: 0; font-size: clamp(1.15rem, 4vw, 1.7rem) }
+
+/* Each jar has a glaze for its picture, and an ink in which its name can be read on the page. */
+.amber { --glaze: #e39a2d; --ink: light-dark(#935a00, #f3b85a) }
+.blue { --glaze: #3573b9; --ink: light-dark(#235fa6, #8fbdf5) }
+.coral { --glaze: #dc6553; --ink: light-dark(#b63d2b, #ff9d8c) }
+.damson { --glaze: #84559f; --ink: light-dark(#764393, #d0a7ec) }

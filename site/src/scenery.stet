@@ -25,10 +25,10 @@ pub view Desert(light: Light) {
 }
 
 view Sun() {
-  <circle class="sun halo" cx="388" cy="62" r="58"/>
-  <circle class="sun halo" cx="388" cy="62" r="42"/>
-  <circle class="sun" cx="388" cy="62" r="28"/>
-  <path class="birds" d="M218 48 q7 -8 13 0 q6 -8 13 0 M258 68 q5 -6 10 0 q5 -6 10 0"/>
+  <circle class="sun halo" cx="280" cy="68" r="58"/>
+  <circle class="sun halo" cx="280" cy="68" r="42"/>
+  <circle class="sun" cx="280" cy="68" r="28"/>
+  <path class="birds" d="M128 32 q7 -8 13 0 q6 -8 13 0 M172 52 q5 -6 10 0 q5 -6 10 0"/>
 }
 
 view NightSky() {
@@ -41,8 +41,8 @@ view NightSky() {
       r={0.7 + F64(star % 3) * 0.5}
     />
   }
-  <circle class="star halo" cx="380" cy="60" r="46"/>
-  <path class="star" d="M386 34 a27 27 0 1 0 19 36 a22 22 0 0 1 -19 -36Z"/>
+  <circle class="star halo" cx="280" cy="66" r="46"/>
+  <path class="star" d="M282 40 a27 27 0 1 0 19 36 a22 22 0 0 1 -19 -36Z"/>
 }
 
 pub view Palm() {
