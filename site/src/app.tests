@@ -1,4 +1,5 @@
 import test_tabs { css, open_tab }
+import ./helpers { holdings, make, message, proof_of_five }
 
 with test_tabs
 
@@ -11,4 +12,59 @@ test "only the smallest jar shows its size, and the camel shows its ration" {
   tab = open_tab("/")
   expect tab.texts(css(".pot text")) == ["3", "B"]
   expect tab.texts(css(".ration")) == ["4"]
+}
+
+test "a jar is picked up, and taken to the well, another jar or the palm" {
+  tab = open_tab("/")
+  tab.click("Blue jar")
+  expect tab.attribute("Blue jar", "aria-pressed") == "true" and tab.texts(css(".verb")) == ["Fill"]
+  tab.click("The well")
+  expect tab.texts(css(".level")) == ["Amber is empty", "Blue is full"]
+  expect tab.count(css(".pot.full")) == 1 and tab.count(css(".pot.blue.full")) == 1
+
+  tab.click("Blue jar")
+  expect tab.texts(css(".verb")) == ["Pour in", "Empty"]
+  tab.click("Amber jar")
+  expect message(tab) == "Amber reached its brim, with some left in Blue."
+  expect holdings(tab) == ["3 liters", "B − 3 liters"]
+
+  tab.click("Amber jar")
+  tab.click("The palm")
+  make(tab, "BA")
+  expect message(tab) == "Blue ran dry, and Amber still has room."
+  expect holdings(tab) == ["B − 3 liters", "0 liters"]
+}
+
+test "a jar that's touched twice is put down, and a pointless move is explained" {
+  tab = open_tab("/")
+  make(tab, "AA")
+  expect tab.attribute("Amber jar", "aria-pressed") == "false"
+  expect message(tab).starts_with("Amber takes 3 liters. Blue takes from 4 to 8.")
+  make(tab, "AB")
+  expect message(tab) == "Amber has nothing to pour. Fill it first."
+  make(tab, "+A +B AB")
+  expect message(tab) == "Blue is already full."
+}
+
+test "the camel waits for the chalk, and then takes only its exact ration" {
+  tab = open_tab("/")
+  tab.click("Amber jar")
+  tab.click("Zahra, who wants 4 liters")
+  expect message(tab) == "The camels won't drink until every jar has its size chalked on it."
+  expect tab.count(css(".gauge span")) == 0
+
+  make(tab, proof_of_five)
+  expect message(tab).ends_with("Blue takes exactly 5 liters. Now water the camels.")
+  expect tab.texts(css(".pot text")) == ["3", "5"] and holdings(tab) == ["3 liters", "1 liter"]
+  expect tab.count(css(".blue .gauge span")) == 5 and tab.count(css(".blue .wet")) == 1
+
+  tab.click("Amber jar")
+  tab.click("Zahra, who wants 4 liters")
+  expect message(tab) == "Zahra spits. Amber has 3 liters, and the ration is 4."
+
+  make(tab, "AB")
+  tab.click("Blue jar")
+  tab.click("Zahra, who wants 4 liters")
+  expect message(tab) == "Zahra drank exactly 4 liters."
+  expect holdings(tab) == ["0 liters", "0 liters"] and tab.count(css(".camel.watered")) == 1
 }

@@ -62,6 +62,15 @@ pub fn Game.chalked_size(self, jar: Jar) -> Liters? {
   if @is_chalked[jar] { @deal.sizes[jar] } else { none }
 }
 
+pub fn Game.chalk_marks(self) -> List<Guess> {
+  var marks = List<Guess>()
+  for jar in 0..@jar_count() {
+    if @chalked_size(jar) is some(size) { marks.push(Guess { jar, size }) }
+  }
+
+  marks
+}
+
 // The jars as they stand, once nothing about them is a secret.
 pub fn Game.known_jars(self) -> Jars? {
   if @is_chalked.has(false) { none } else { @jars }

@@ -1,5 +1,5 @@
 // Where things stand in the picture, in its own units.
-import ./game { Camel }
+import ./game { Act, Camel }
 import ./jars { Jar }
 
 pub const width = 900.0
@@ -31,4 +31,37 @@ pub fn Layout.jar_mouth(self, jar: Jar) -> Point {
 
 pub fn Layout.camel_x(self, camel: Camel) -> F64 {
   herd_x + (F64(camel) - F64(@camel_count - 1) / 2.0) * camel_spacing
+}
+
+// Something that a jar can be taken to.
+pub type Spot = jar(Jar) | well | palm | camel(Camel)
+
+pub fn Spot.act_with(self, held: Jar) -> Act {
+  match self {
+    :jar(other) => :move(:pour(held, other))
+    :well => :move(:fill(held))
+    :palm => :move(:empty(held))
+    :camel(camel) => :offer(held, camel)
+  }
+}
+
+pub fn Layout.spots(self) -> List<Spot> {
+  List.filled_by(@jar_count, jar => Spot.jar(jar))
+    + [Spot.palm, Spot.well]
+    + List.filled_by(@camel_count, camel => Spot.camel(camel))
+}
+
+pub data Area { left: F64, top: F64, right: F64, bottom: F64 }
+
+fn around(x: F64, reach: F64, top: F64, bottom: F64) -> Area {
+  Area { left: x - reach, top, right: x + reach, bottom }
+}
+
+pub fn Layout.area(self, spot: Spot) -> Area {
+  match spot {
+    :jar(jar) => around(@jar_mouth(jar).x, 92.0, yard_y + 13.0, height - 8.0)
+    :well => around(well_x, 84.0, 125.0, yard_y + 10.0)
+    :palm => around(palm_x + 5.0, 78.0, 50.0, yard_y + 10.0)
+    :camel(camel) => around(@camel_x(camel) - 36.0, 82.0, 40.0, yard_y + 10.0)
+  }
 }

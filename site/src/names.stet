@@ -10,6 +10,7 @@ pub table Glaze | title: Str | letter: Str {
 }
 
 pub fn glaze(jar: Jar) -> Glaze { Glaze.all[jar] }
+pub fn jar_name(jar: Jar) -> Text { glaze(jar).title }
 
 pub table camel_name(camel: Camel) -> Str {
   0    => "Zahra"

@@ -4,6 +4,7 @@ import ./game { Game }
 import ./layout { Layout }
 import ./pottery { Pot }
 import ./scenery
+import ./spots { SpotButtons }
 
 pub view Scene(game: Game) {
   live places = Layout { jar_count: game.jar_count(), camel_count: game.rations().size }
@@ -26,5 +27,6 @@ pub view Scene(game: Game) {
         </g>
       }
     </svg>
+    <SpotButtons places={@places}/>
   </div>
 }

@@ -1,0 +1,28 @@
+import test_tabs { BrowserTab, css }
+
+table jar_called(letter: u8) -> Str {
+  'A'  => "Amber"
+  'B'  => "Blue"
+  'C'  => "Coral"
+  else => "Damson"
+}
+
+// In `moves`, "+A" fills Amber, "-A" empties it, and "AB" pours it into Blue.
+pub fn make(tab: BrowserTab, moves: Str) {
+  for move in moves.split(' ') {
+    match move[0] {
+      '+' => tab.click("Fill {jar_called(move[1])}")
+      '-' => tab.click("Empty {jar_called(move[1])}")
+      else => {
+        tab.click("{jar_called(move[0])} jar")
+        tab.click("{jar_called(move[1])} jar")
+      }
+    }
+  }
+}
+
+// At the first well, these prove that Blue takes 5, and leave 1 liter in it and 3 in Amber.
+pub const proof_of_five = "+B BA -A BA +B BA -A BA"
+
+pub fn message(tab: BrowserTab) -> Text { tab.texts(css(".message")).join("") }
+pub fn holdings(tab: BrowserTab) -> List<Text> { tab.texts(css(".holding")) }

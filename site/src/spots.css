@@ -1,0 +1,29 @@
+.spot {
+  position: absolute;
+  display: grid;
+  place-items: end center;
+  min-height: 0;
+  padding: 0;
+  border-radius: 2cqw;
+  background: none;
+  cursor: pointer;
+  -webkit-tap-highlight-color: transparent;
+}
+
+.spot:disabled { cursor: default }
+.spot:focus-visible { outline: 3px solid light-dark(#35241a, white) }
+
+.verb {
+  padding: 0.15em 0.8em;
+  border-radius: 1em;
+  background: #35241a;
+  box-shadow: 0 0 0 2px #fffaee;
+  color: #fffaee;
+  font-size: max(0.7rem, 1.9cqw);
+  font-weight: 600;
+  white-space: nowrap;
+}
+
+@media (hover: hover) {
+  .spot:hover:has(.verb) { background: #ffffff38 }
+}
