@@ -7,6 +7,9 @@
   --font-heading: "Iowan Old Style", "Palatino Linotype", Palatino, Georgia, "Liberation Serif", serif;
   --radius: 10px;
   --background: light-dark(#f8ecd4, #14152b);
+  --secondary: light-dark(#f0dfbb, #30335a);
+  --accent: light-dark(#e8d1a2, #3b3e66);
+  --popover: light-dark(#fffaee, #20223f);
   --paper: light-dark(#fffaee, #20223f);
   --rule: light-dark(#e2cda4, #3b3e66);
   --gold: light-dark(#b97a08, #f5c85c);
@@ -22,6 +25,7 @@
   padding: 0.8rem clamp(0.6rem, 2vw, 1.5rem) 1rem;
 }
 
+h2, h3 { font-family: var(--font-heading) }
 .page h1 { margin: 0; font-size: clamp(1.15rem, 4vw, 1.7rem) }
 
 /* Each jar has a glaze for its picture, and an ink in which its name can be read on the page. */

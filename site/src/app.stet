@@ -1,4 +1,5 @@
 // Unmarked Jars at the Well: a pouring riddle in which the jars' sizes have to be deduced first.
+import ./book { LedgerBook }
 import ./scene { Scene }
 import ./session
 import ./tags { JarTags }
@@ -6,10 +7,15 @@ import ./tags { JarTags }
 view Page() {
   <div class="page light">
     <h1>"Unmarked Jars at the Well"</h1>
-    <main class="yard">
-      <p class="message" role="status">{session.message}</p>
-      <Scene game={session.game}/>
-      <JarTags game={session.game}/>
+    <main class="camp">
+      <div class="yard">
+        <p class="message" role="status">{session.message}</p>
+        <Scene game={session.game}/>
+        <JarTags game={session.game}/>
+      </div>
+      <div class="desk">
+        <LedgerBook game={session.game}/>
+      </div>
     </main>
   </div>
 }

@@ -1,0 +1,34 @@
+.sizes { display: flex; align-items: center; gap: 2px }
+
+.letter {
+  flex: 0 0 1.2rem;
+  color: var(--ink);
+  font: italic 700 1.3rem var(--font-heading);
+}
+
+.size {
+  flex: 1 1 0;
+  min-width: 0;
+  height: 2.1rem;
+  padding: 0;
+  border-radius: 6px;
+  background: color-mix(in srgb, var(--glaze) 22%, transparent);
+  font: 700 1.05rem var(--font-heading);
+  font-variant-numeric: lining-nums;
+  text-align: center;
+  cursor: pointer;
+  transition: background-color 0.6s, color 0.6s;
+}
+
+.size[aria-pressed="true"] { box-shadow: inset 0 0 0 2px var(--foreground) }
+.chalked { background: var(--ink); color: var(--paper) }
+
+.struck {
+  --pen: light-dark(#b63d2b, #e58a7c);
+  background: linear-gradient(to top left, #0000 46%, var(--pen) 48% 52%, #0000 54%) center / 1.2rem 1.3rem no-repeat;
+  color: var(--muted-foreground);
+  font-weight: 400;
+}
+
+.note { display: flex; align-items: center; gap: 0.5rem; min-height: 2.3rem }
+.note p { flex: 1; margin: 0; color: var(--muted-foreground); font-size: 0.85rem; line-height: 1.3 }

@@ -1,0 +1,35 @@
+import test_tabs { css, open_tab }
+import ./helpers { make, proof_of_five }
+
+with test_tabs
+
+test "the ledger starts blank, and filling a jar writes nothing in it" {
+  tab = open_tab("/")
+  make(tab, "+A +B -A")
+  expect tab.texts(css(".size")) == ["4", "5", "6", "7", "8"] and tab.count(css(".struck")) == 0
+  expect tab.texts(css(".standing")) == ["5 possibilities left"] and tab.count(css(".blank")) == 1
+}
+
+test "each pour becomes a statement, and strikes the sizes that it contradicts" {
+  tab = open_tab("/")
+  make(tab, "+A AB +A AB")
+  expect tab.texts(css(".event")) == ["Amber into Blue: brimmed", "Amber into Blue: ran dry"]
+  expect tab.texts(css(".count")) == ["2", "1"]
+  expect tab.texts(css(".statement")) == ["B < 6", "B > 3"]
+  expect tab.texts(css(".lesson")) == ["Rules out 6–8 for Blue", "Nothing new"]
+  expect tab.texts(css(".struck")) == ["6", "7", "8"]
+  expect tab.texts(css(".standing")) == ["2 possibilities left"]
+  tab.click("Blue 4")
+  expect tab.texts(css(".note p")) == ["Blue could still take 4."]
+}
+
+test "a struck size names the pour that struck it" {
+  tab = open_tab("/")
+  make(tab, proof_of_five)
+  expect tab.texts(css(".statement")) == ["2B > 9", "2B > 6", "B < 6", "B > 3"]
+  expect tab.texts(css(".chalked")) == ["5"] and tab.is_visible("Every size is known")
+  tab.click("Blue 4, ruled out")
+  expect tab.texts(css(".note p")) == ["Blue can't take 4. Pour 4 ruled that out."]
+  tab.click("Blue 7, ruled out")
+  expect tab.texts(css(".note p")) == ["Blue can't take 7. Pour 2 ruled that out."]
+}
