@@ -7,9 +7,11 @@
   --font-heading: "Iowan Old Style", "Palatino Linotype", Palatino, Georgia, "Liberation Serif", serif;
   --radius: 10px;
   --background: light-dark(#f8ecd4, #14152b);
-  --secondary: light-dark(#f0dfbb, #30335a);
-  --accent: light-dark(#e8d1a2, #3b3e66);
+  --secondary: light-dark(#f8e9c9, #2d3055);
+  --accent: light-dark(#f6e4bf, #32355c);
   --popover: light-dark(#fffaee, #20223f);
+  --muted-foreground: light-dark(#63523d, #bcbad6);
+  --primary-text: light-dark(#8f3a15, #f5ab88);
   --paper: light-dark(#fffaee, #20223f);
   --rule: light-dark(#e2cda4, #3b3e66);
   --gold: light-dark(#b97a08, #f5c85c);

@@ -40,3 +40,9 @@
 .fringe { stroke: light-dark(#fff1d2, #a79bb4); stroke-width: 14; stroke-dasharray: 2 4; stroke-linecap: butt }
 .rug-border { stroke: light-dark(#e9b25c, #96714f); stroke-dasharray: 9 7 }
 .rug-diamond { fill: light-dark(#ad4d38, #633050) }
+
+@media (prefers-reduced-motion: no-preference) {
+  .tipping { transform-origin: 0 -108px; animation: tip 1.2s ease-in-out }
+}
+
+@keyframes tip { 26%, 72% { rotate: 55deg } }

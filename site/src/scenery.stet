@@ -1,4 +1,4 @@
-// The parts of the picture that never move. Their colors are in scenery.css.
+// The picture's backdrop. Its colors are in scenery.css.
 import ./game { Light }
 import ./layout { height, palm_x, well_x, width, yard_y }
 
@@ -70,7 +70,7 @@ pub view Palm() {
   </g>
 }
 
-pub view WellHead() {
+pub view WellHead(is_drawing: Bool) {
   <g transform="translate({well_x} {yard_y})">
     <ellipse class="shadow" cx="6" cy="2" rx="80" ry="14"/>
     <path class="stone" d="M-62 -62 V-6 A62 15 0 0 0 62 -6 V-62Z"/>
@@ -86,8 +86,10 @@ pub view WellHead() {
       class="rope"
       d="M-8 -157 v14 M-3 -157 v14 M2 -157 v14 M7 -157 v14 M0 -144 V-124 l-13 14 m13 -14 l13 14"
     />
-    <path class="bucket" d="M-15 -110 h30 l-4 26 h-22Z"/>
-    <path class="rope" d="M-13 -102 h26 M-11 -91 h22"/>
+    <g class.tipping={is_drawing}>
+      <path class="bucket" d="M-15 -110 h30 l-4 26 h-22Z"/>
+      <path class="rope" d="M-13 -102 h26 M-11 -91 h22"/>
+    </g>
   </g>
 }
 
