@@ -7,11 +7,12 @@
   --font-heading: "Iowan Old Style", "Palatino Linotype", Palatino, Georgia, "Liberation Serif", serif;
   --radius: 10px;
   --background: light-dark(#f8ecd4, #14152b);
-  --secondary: light-dark(#f8e9c9, #2d3055);
-  --accent: light-dark(#f6e4bf, #32355c);
+  --secondary: light-dark(#faeed4, #272949);
+  --accent: light-dark(#f8e9c9, #2d3055);
   --popover: light-dark(#fffaee, #20223f);
   --muted-foreground: light-dark(#63523d, #bcbad6);
   --primary-text: light-dark(#8f3a15, #f5ab88);
+  --input: light-dark(#857052, #8a89b0);
   --paper: light-dark(#fffaee, #20223f);
   --rule: light-dark(#e2cda4, #3b3e66);
   --gold: light-dark(#b97a08, #f5c85c);
@@ -35,3 +36,5 @@ h2, h3 { font-family: var(--font-heading) }
 .blue { --glaze: #3573b9; --ink: light-dark(#235fa6, #8fbdf5) }
 .coral { --glaze: #dc6553; --ink: light-dark(#b63d2b, #ff9d8c) }
 .damson { --glaze: #84559f; --ink: light-dark(#764393, #d0a7ec) }
+
+button:not(.plain, .ghost, .primary, .danger, [role="tab"]) { box-shadow: inset 0 0 0 1px var(--rule) }

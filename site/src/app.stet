@@ -1,5 +1,6 @@
 // Unmarked Jars at the Well: a pouring riddle in which the jars' sizes have to be deduced first.
 import ./book { LedgerBook }
+import ./hand
 import ./scene { Scene }
 import ./session
 import ./tags { JarTags }
@@ -9,7 +10,7 @@ view Page() {
     <h1>"Unmarked Jars at the Well"</h1>
     <main class="camp">
       <div class="yard">
-        <p class="message" role="status">{session.message}</p>
+        <Message/>
         <Scene game={session.game}/>
         <JarTags game={session.game}/>
       </div>
@@ -18,4 +19,14 @@ view Page() {
       </div>
     </main>
   </div>
+}
+
+view Message() {
+  <p class="message" role="status">
+    if hand.lacks_jar {
+      "Pick up a jar first, and then choose where to take it."
+    } else {
+      {session.message}
+    }
+  </p>
 }

@@ -16,7 +16,10 @@ pub const rug_y = 470.0
 const herd_x = 655.0
 const camel_spacing = 168.0
 
-pub data Point { x: F64, y: F64 }
+pub data Point { x: F64 = 0.0, y: F64 = 0.0 }
+
+pub fn Point.minus(self, other: Point) -> Point { Point { x: @x - other.x, y: @y - other.y } }
+pub fn Point.length(self) -> F64 { @x.hypot(@y) }
 
 // Every unknown jar is drawn equally tall, so the picture gives no size away.
 pub fn jar_height(jar: Jar) -> F64 {
@@ -64,4 +67,13 @@ pub fn Layout.area(self, spot: Spot) -> Area {
     :palm => around(palm_x + 5.0, 78.0, 50.0, yard_y + 10.0)
     :camel(camel) => around(@camel_x(camel) - 36.0, 82.0, 40.0, yard_y + 10.0)
   }
+}
+
+pub fn Layout.spot_at(self, point: Point) -> Spot? {
+  for spot in @spots() {
+    area = @area(spot)
+    if area.left <= point.x <= area.right and area.top <= point.y <= area.bottom { return spot }
+  }
+
+  none
 }

@@ -18,7 +18,7 @@ pub fn opening(game: Game) -> Text {
   terms = game.ledger.terms
   others = if terms.jar_count == 2 { "Blue" } else { "Each of the others" }
   "Amber takes {liters_text(terms.smallest)}. {others} takes from {terms.least(1)} to {terms.most(1)}."
-    + " Fill a jar, and pour it into another to learn more."
+    + " Drag a jar to the well to fill it, and then to another jar to pour."
 }
 
 // `game` is the game just after the act that's reported.

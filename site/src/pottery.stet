@@ -17,15 +17,21 @@ table handles(glaze: Glaze) -> Str {
   :damson => "M48 44 C70 40 70 72 48 72 M-48 44 C-70 40 -70 72 -48 72"
 }
 
+// Draw these once, for every Pot to trim its decoration by.
+pub view Outlines() {
+  for look in Glaze.all {
+    <clipPath id="outline-{Int(look)}"><path d={outline(look)}/></clipPath>
+  }
+}
+
 pub view Pot(jar: Jar, size: Liters?, is_full: Bool) {
   live look = glaze(jar)
   live belly_y = jar_height(jar) * 0.57
 
   <g class="pot {@look.name}" class.full={is_full}>
-    <clipPath id="pot-{jar}"><path d={outline(@look)}/></clipPath>
     <path class="handle" d={handles(@look)}/>
     <path class="clay" d={outline(@look)}/>
-    <g clip-path="url(#pot-{jar})">
+    <g clip-path="url(#outline-{jar})">
       <rect class="foot" x="-70" y={jar_height(jar) - 13.0} width="140" height="20"/>
       <path class="band" d="M-70 {jar_height(jar) * 0.3}{" l7 -6 l7 6".repeat(10)}"/>
       <path class="shade" d="M8 0 Q58 {@belly_y} 12 {jar_height(jar) + 4.0} H80 V0Z"/>

@@ -9,6 +9,7 @@
 svg { display: block; width: 100% }
 
 .jar.held { translate: 0 -20px; filter: drop-shadow(0 0 7px #fff) }
+.jar.away { translate: none; filter: none; opacity: 0.25 }
 
 .stream, .spray, .cry { opacity: 0 }
 .stream { fill: none; stroke: var(--water); stroke-width: 11; stroke-linecap: round; stroke-dasharray: 1 2 }
@@ -34,6 +35,7 @@ svg { display: block; width: 100% }
 }
 
 @keyframes travel {
+  0% { translate: var(--start) }
   26%, 72% { translate: var(--stop); rotate: var(--tilt); scale: var(--scale) }
 }
 

@@ -1,23 +1,24 @@
 // The picture of the game.
 import ./camels { Dromedary }
 import ./game { Game }
+import ./hand
 import ./jars { Jar }
-import ./layout { Layout, Point }
-import ./pottery { Pot }
+import ./layout { Point }
+import ./pottery { Outlines, Pot }
 import ./scenery
 import ./session
 import ./spots { SpotButtons }
 import ./trip { Trip, trip_for }
 
 pub view Scene(game: Game) {
-  live places = Layout { jar_count: game.jar_count(), camel_count: game.rations().size }
-  live trip = if session.news is some(news) { trip_for(news.report, @places) } else { none }
+  live trip = if session.news is some(news) { trip_for(news.report, session.places) } else { none }
 
   // A jar that's on the move is drawn last, so that it passes in front of the others.
   live jars = List.filled_by(game.jar_count(), jar => jar).sorted_by(jar => @trip?.jar == jar)
 
-  <div class="scene">
+  <div id="scene" class="scene">
     <svg viewBox="0 0 {layout.width} {layout.height}" aria-hidden="true">
+      <Outlines/>
       <scenery.Desert light={game.light}/>
       <scenery.Palm/>
       <scenery.WellHead
@@ -25,7 +26,7 @@ pub view Scene(game: Game) {
         is_drawing={session.news?.report is some(:moved(:filled(_)))}
       />
       for camel, ration in game.rations() key camel {
-        <g transform="translate({@places.camel_x(camel)} {layout.yard_y})">
+        <g transform="translate({session.places.camel_x(camel)} {layout.yard_y})">
           <Dromedary camel={camel} ration={ration} is_thirsty={game.is_thirsty(camel)}/>
         </g>
       }
@@ -36,14 +37,15 @@ pub view Scene(game: Game) {
           <PlacedJar
             game={game}
             jar={jar}
-            home={@places.jar_mouth(jar)}
+            home={session.places.jar_mouth(jar)}
             trip={if @trip?.jar == jar { @trip } else { none }}
           />
         }
         if @trip is some(trip) { <Splash trip={trip}/> }
       </g>
+      <DraggedJar game={game}/>
     </svg>
-    <SpotButtons places={@places}/>
+    <SpotButtons places={session.places}/>
   </div>
 }
 
@@ -53,14 +55,26 @@ view PlacedJar(game: Game, jar: Jar, home: Point, trip: Trip?) {
   <g transform="translate({home.x} {home.y})">
     <g
       class="jar"
-      class.held={session.held == jar}
+      class.held={hand.held == jar}
+      class.away={hand.held == jar and hand.drag_offset is not none}
       class.traveling={trip is not none}
+      style.--start="{hand.drop_offset.x}px {hand.drop_offset.y}px"
       style.--stop="{@stop.x - home.x}px {@stop.y - home.y}px"
       style.--tilt="{trip?.tilt else 0.0}deg"
       style.--scale="{trip?.scale else 1.0}"
     >
       <Pot jar={jar} size={game.chalked_size(jar)} is_full={game.is_full(jar)}/>
     </g>
+  </g>
+}
+
+view DraggedJar(game: Game) {
+  jar = hand.held else return
+  offset = hand.drag_offset else return
+  home = session.places.jar_mouth(jar)
+
+  <g class="dragged" transform="translate({home.x + offset.x} {home.y + offset.y})">
+    <Pot jar={jar} size={game.chalked_size(jar)} is_full={game.is_full(jar)}/>
   </g>
 }
 

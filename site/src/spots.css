@@ -10,7 +10,9 @@
   -webkit-tap-highlight-color: transparent;
 }
 
-.spot:disabled { cursor: default }
+.movable { cursor: grab; touch-action: none }
+.movable:active { cursor: grabbing }
+.hovered:has(.verb) { background: #ffffff38 }
 .spot:focus-visible { outline: 3px solid light-dark(#35241a, white) }
 
 .verb {

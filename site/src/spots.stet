@@ -1,5 +1,7 @@
 // Clear buttons that lie over the picture, one for each thing that can be touched.
-import ./layout { Layout, Spot, height, width }
+import page
+import ./hand
+import ./layout { Layout, Point, Spot, height, width }
 import ./names { camel_name, jar_name }
 import ./narration { liters_text }
 import ./session
@@ -9,18 +11,29 @@ pub view SpotButtons(places: Layout) {
     area = places.area(spot)
     <button
       class="plain spot"
+      class.movable={spot is :jar(_)}
+      class.hovered={hand.hovered == spot}
       style.left="{area.left / width * 100.0}%"
       style.top="{area.top / height * 100.0}%"
       style.width="{(area.right - area.left) / width * 100.0}%"
       style.height="{(area.bottom - area.top) / height * 100.0}%"
       aria-label={label(spot)}
-      aria-pressed={if spot is :jar(jar) { some(session.held == jar) } else { none }}
-      disabled={session.held is none and spot is not :jar(_)}
-      on.click={session.touch(spot)}
+      aria-pressed={if spot is :jar(jar) { some(hand.held == jar) } else { none }}
+      on.click={hand.click(spot, event.click_count == 0)}
+      on.pointerdown={if event.button == 0 { hand.press(spot, event.id, point_of(event)) }}
+      on.pointermove={hand.move(event.id, point_of(event))}
+      on.pointerup={hand.release(event.id)}
+      on.pointercancel={hand.cancel(event.id)}
     >
       if verb(spot) is some(word) { <span class="verb">{word}</span> }
     </button>
   }
+}
+
+fn point_of(event: PointerEvent) -> Point {
+  scene = page.rect("#scene") else panic("the buttons are inside the scene")
+  scale = width / scene.width
+  Point { x: (event.client_x - scene.x) * scale, y: (event.client_y - scene.y) * scale }
 }
 
 fn label(spot: Spot) -> Text {
@@ -36,7 +49,7 @@ fn label(spot: Spot) -> Text {
 
 // What the jar in hand could do here, if anything.
 fn verb(spot: Spot) -> Text? {
-  jar = try session.held
+  jar = try hand.held
   has_water = not session.game.is_empty(jar)
   match spot {
     :well if not session.game.is_full(jar) => "Fill"

@@ -1,9 +1,9 @@
 // The tag under each jar, which says what's in it.
 import ./game { Game }
+import ./hand
 import ./jars { Jar }
 import ./names { glaze, jar_name }
 import ./narration { holding_text }
-import ./session
 
 pub view JarTags(game: Game) {
   <div class="tags">
@@ -32,14 +32,14 @@ view JarTag(game: Game, jar: Jar) {
       <button
         class="small"
         aria-label="Fill {jar_name(jar)}"
-        on.click={session.play(:move(:fill(jar)))}
+        on.click={hand.play(:move(:fill(jar)))}
       >
         "Fill"
       </button>
       <button
         class="small"
         aria-label="Empty {jar_name(jar)}"
-        on.click={session.play(:move(:empty(jar)))}
+        on.click={hand.play(:move(:empty(jar)))}
       >
         "Empty"
       </button>

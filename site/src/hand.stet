@@ -1,0 +1,81 @@
+// The jar that the player has picked up, either by a click or by dragging it.
+import ./game { Act }
+import ./jars { Jar }
+import ./layout { Point, Spot }
+import ./session
+
+// A press that moves less far than this, in the picture's units, is a click.
+const drag_distance = 16.0
+
+data Grip { jar: Jar, pointer: Int, start: Point, at: Point, is_drag: Bool = false }
+
+pub var held: Jar? = none
+var grip: Grip? = none
+
+// A mouse sends a click after a drag, which mustn't count as a touch of its own.
+var has_dragged = false
+
+// Whether the player has just touched something that needs a jar, without holding one.
+pub var lacks_jar = false
+
+// How far from its place the latest move's jar was dropped, which is where its trip starts.
+pub var drop_offset = Point {}
+
+pub live drag_offset: Point? = if @grip is some(grip) and grip.is_drag {
+  grip.at.minus(grip.start)
+} else {
+  none
+}
+
+pub live hovered: Spot? = if @grip is some(grip) and grip.is_drag {
+  session.places.spot_at(grip.at)
+} else {
+  none
+}
+
+pub fn play(act: Act) {
+  @drop_offset = @drag_offset else Point {}
+  put_down()
+  session.play(act)
+}
+
+pub fn put_down() { (@held, @grip, @lacks_jar) = (none, none, false) }
+
+// The first touch picks a jar up, and the second uses it or puts it down.
+pub fn touch(spot: Spot) {
+  if @held is some(jar) {
+    if spot == :jar(jar) { put_down() } else { play(spot.act_with(jar)) }
+  } else if spot is :jar(jar) {
+    (@held, @lacks_jar) = (jar, false)
+  } else {
+    @lacks_jar = true
+  }
+}
+
+pub fn click(spot: Spot, is_from_keyboard: Bool) {
+  if is_from_keyboard or not @has_dragged { touch(spot) }
+}
+
+pub fn press(spot: Spot, pointer: Int, at: Point) {
+  if @grip is some(grip) and grip.pointer != pointer { return }
+  @has_dragged = false
+  if spot is :jar(jar) { @grip = Grip { jar, pointer, start: at, at } }
+}
+
+pub fn move(pointer: Int, at: Point) {
+  if @grip is some(grip) and grip.pointer == pointer {
+    if not grip.is_drag and at.minus(grip.start).length() < drag_distance { return }
+    (@held, @has_dragged, @lacks_jar) = (grip.jar, true, false)
+    @grip = Grip { ..grip, at, is_drag: true }
+  }
+}
+
+pub fn release(pointer: Int) {
+  if @grip?.pointer != pointer { return }
+  if @hovered is some(spot) { touch(spot) } else if @drag_offset is not none { put_down() }
+  @grip = none
+}
+
+pub fn cancel(pointer: Int) {
+  if @grip?.pointer == pointer { put_down() }
+}

@@ -1,0 +1,54 @@
+import test_tabs { BrowserTab, css, open_blank_tab, open_tab }
+import ./helpers { holdings, message }
+
+with test_tabs
+
+fn is_empty_handed(tab: BrowserTab) -> Bool { tab.count(css(".held, .dragged")) == 0 }
+
+test "a jar can be dragged to the well, to another jar and to the palm" {
+  tab = open_tab("/")
+  tab.drag("Blue jar", "The well")
+  expect holdings(tab) == ["0 liters", "B liters"] and is_empty_handed(tab)
+  tab.drag("Blue jar", "Amber jar")
+  tab.drag("Amber jar", "The palm")
+  expect holdings(tab) == ["0 liters", "B − 3 liters"] and is_empty_handed(tab)
+}
+
+test "a jar that's dropped on nothing goes back, and the next click still works" {
+  tab = open_tab("/")
+  tab.point_at("Blue jar", 40.0, 40.0)
+  tab.pointer_down()
+  tab.point_at(css("#scene"), 300.0, 10.0)
+  expect tab.texts(css(".dragged text")) == ["B"]
+  tab.pointer_up()
+  expect is_empty_handed(tab) and holdings(tab) == ["0 liters", "0 liters"]
+  tab.click("Amber jar")
+  expect tab.texts(css(".held text")) == ["3"]
+}
+
+test "dragging one jar puts down another" {
+  tab = open_tab("/")
+  tab.click("Amber jar")
+  tab.drag("Blue jar", "The well")
+  expect holdings(tab) == ["0 liters", "B liters"] and is_empty_handed(tab)
+}
+
+test "a finger can drag a jar, and tap one straight after" {
+  tab = open_blank_tab()
+  tab.add_touch_screen()
+  tab.visit("/")
+  tab.finger_down("Amber jar", 20.0, 20.0)
+  tab.finger_move("The well", 20.0, 20.0)
+  tab.finger_up()
+  tab.tap("Amber jar")
+  tab.tap("Blue jar")
+  expect holdings(tab) == ["0 liters", "3 liters"]
+}
+
+test "touching the well with no jar says what to do" {
+  tab = open_tab("/")
+  tab.click("The well")
+  expect message(tab) == "Pick up a jar first, and then choose where to take it."
+  tab.click("Amber jar")
+  expect message(tab).starts_with("Amber takes 3 liters.")
+}
