@@ -8,7 +8,7 @@
   --radius: 10px;
   --background: light-dark(#f8ecd4, #14152b);
   --secondary: light-dark(#faeed4, #272949);
-  --accent: light-dark(#f8e9c9, #2d3055);
+  --accent: light-dark(#f8e9c9, #2b2d50);
   --popover: light-dark(#fffaee, #20223f);
   --muted-foreground: light-dark(#63523d, #bcbad6);
   --primary-text: light-dark(#8f3a15, #f5ab88);

@@ -1,3 +1,4 @@
+.panel { margin: 0; padding: 0 }
 .camp { display: grid; grid-template-columns: minmax(0, 1fr); gap: 0.8rem 1.2rem }
 .desk { display: grid; grid-template: minmax(0, 1fr) / minmax(0, 1fr); gap: 0.5rem }
 .yard { display: grid; grid-template-columns: minmax(0, 1fr); gap: 0.5rem; align-content: start }

@@ -1,23 +1,38 @@
 // Unmarked Jars at the Well: a pouring riddle in which the jars' sizes have to be deduced first.
+import widgets/tabs
 import ./book { LedgerBook }
 import ./hand
 import ./scene { Scene }
 import ./session
 import ./tags { JarTags }
+import ./trail { Trail }
 
 view Page() {
-  <div class="page light">
+  <div
+    class="page"
+    class.light={session.well.light == :day}
+    class.dark={session.well.light == :night}
+  >
     <h1>"Unmarked Jars at the Well"</h1>
-    <main class="camp">
-      <div class="yard">
-        <Message/>
-        <Scene game={session.game}/>
-        <JarTags game={session.game}/>
-      </div>
-      <div class="desk">
-        <LedgerBook game={session.game}/>
-      </div>
+    <Trail/>
+    <main>
+      <tabs.Panel id="wells" class="panel">
+        <Camp key="{session.well.name} {session.seed}"/>
+      </tabs.Panel>
     </main>
+  </div>
+}
+
+view Camp() {
+  <div class="camp">
+    <div class="yard">
+      <Message/>
+      <Scene game={session.game}/>
+      <JarTags game={session.game}/>
+    </div>
+    <div class="desk">
+      <LedgerBook game={session.game}/>
+    </div>
   </div>
 }
 

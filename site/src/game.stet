@@ -97,6 +97,11 @@ pub fn Game.play(edit self, act: Act) -> Report {
   report
 }
 
+pub fn Game.after(take self, acts: [Act]) -> Game {
+  for act in acts { _ = @play(act) }
+  self
+}
+
 fn costs_a_move(report: Report) -> Bool {
   match report {
     :moved(_) | :drank(_, _) | :spat(_, _) | :contradicted(_) | :unproven(_) | :asked => true

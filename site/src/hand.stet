@@ -33,6 +33,13 @@ pub live hovered: Spot? = if @grip is some(grip) and grip.is_drag {
   none
 }
 
+// The game can also change under the player's hand, as when another tab makes a move.
+task let_go {
+  restart on session.game
+
+  put_down()
+}
+
 pub fn play(act: Act) {
   @drop_offset = @drag_offset else Point {}
   put_down()

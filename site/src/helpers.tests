@@ -26,3 +26,15 @@ pub const proof_of_five = "+B BA -A BA +B BA -A BA"
 
 pub fn message(tab: BrowserTab) -> Text { tab.texts(css(".message")).join("") }
 pub fn holdings(tab: BrowserTab) -> List<Text> { tab.texts(css(".holding")) }
+pub fn travel_to(tab: BrowserTab, well: Str) { tab.click(css(".place", text: well)) }
+
+pub fn serve(tab: BrowserTab, jar: Str, camel: Str) {
+  tab.click("{jar} jar")
+  tab.click(css("[aria-label^={camel}]"))
+}
+
+// This takes 10 moves.
+pub fn win_first_well(tab: BrowserTab) {
+  make(tab, "{proof_of_five} AB")
+  serve(tab, "Blue", "Zahra")
+}

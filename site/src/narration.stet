@@ -14,7 +14,13 @@ pub fn holding_text(game: Game, jar: Jar) -> Text {
   if amount == "1" { "1 liter" } else { "{amount} liters" }
 }
 
-pub fn opening(game: Game) -> Text {
+// What to say when the player arrives, or comes back.
+pub fn situation(game: Game) -> Text {
+  if game.is_won() { return "Every camel here has had its ration." }
+  if game.known_jars() is not none {
+    return "Every size is known. Measure each camel's ration, and take the jar to it."
+  }
+
   terms = game.ledger.terms
   others = if terms.jar_count == 2 { "Blue" } else { "Each of the others" }
   "Amber takes {liters_text(terms.smallest)}. {others} takes from {terms.least(1)} to {terms.most(1)}."

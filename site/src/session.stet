@@ -1,5 +1,8 @@
-// The game that's being played.
-import ./game { Act, Report }
+// The journey, and the game at the well where the caravan stands.
+import storage
+import ./game { Act, Game, Report }
+import ./guide
+import ./journey { Journey, Stars, Visit, stars_for }
 import ./layout { Layout }
 import ./ledger { Guess }
 import ./narration
@@ -8,19 +11,55 @@ import ./route { Well }
 // What came of the latest act, with the sizes that it got chalked.
 pub data News { report: Report, proved: List<Guess> }
 
-pub var game = Well.gate.deal(Well.gate.first_seed)
 pub var news: News? = none
 
+live saved = storage.slot("journey", Journey {}, on.outside_change: @news = none)
+
+pub live well = @saved.value.at
+pub live seed = @visit.seed
+pub live game = @dealt.after(@visit.acts)
+pub live par = guide.par(@dealt)
+pub live stars = stars_of(@game)
 pub live places = Layout { jar_count: @game.jar_count(), camel_count: @game.rations().size }
+
+live visit = @saved.value.visit(@well)
+live dealt = @well.deal(@seed)
 
 pub live message = match @news {
   some(news) =>
     narration.report_text(@game, news.report) + narration.proved_text(@game, news.proved)
-  none => narration.opening(@game)
+  none => narration.situation(@game)
+}
+
+pub fn best_stars(place: Well) -> Stars { @saved.value.visit(place).stars }
+
+fn stars_of(played: Game) -> Stars {
+  if played.is_won() { stars_for(played.moves, @par) } else { 0 }
 }
 
 pub fn play(act: Act) {
-  marks_before = @game.chalk_marks()
-  report = @game.play(act)
-  @news = News { report, proved: @game.chalk_marks().filter(mark => not marks_before.has(mark)) }
+  if @game.is_won() { return }
+  var next = copy @game
+  report = next.play(act)
+  proved = next.chalk_marks().filter(mark => @game.chalked_size(mark.jar) is none)
+  if next != @game {
+    save(Visit { seed: @seed, acts: @visit.acts + [act], stars: stars_of(next) })
+  }
+
+  @news = News { report, proved }
+}
+
+pub fn travel_to(place: Well) {
+  @saved.change(journey => journey.at = place)
+  @news = none
+}
+
+pub fn begin(new_seed: Int) {
+  save(Visit { seed: new_seed })
+  @news = none
+}
+
+fn save(latest: Visit) {
+  place = @well
+  @saved.change(journey => journey.record(place, latest))
 }
