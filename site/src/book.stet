@@ -28,6 +28,7 @@ pub view LedgerBook(game: Game) {
 
 fn standing(game: Game) -> Text {
   if game.known_jars() is not none { return "Every size is known" }
+  if game.light == :night { return "The scribe is asleep" }
   "{game.ledger.possible.size.with_commas()} possibilities left"
 }
 
@@ -53,6 +54,7 @@ view Entry(game: Game, number: Int, line: Line) {
 
 fn lesson(game: Game, line: Line) -> Text {
   if not line.is_news { return "Nothing new" }
+  if game.light == :night and game.known_jars() is none { return "A clue" }
   if line.struck.is_empty() { return "Rules out some combinations" }
   var parts = List<Text>()
   for jar in 1..game.jar_count() {

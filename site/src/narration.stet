@@ -1,5 +1,5 @@
 // The sentences in which the page says what happened.
-import ./game { Game, Report }
+import ./game { Game, Light, Report }
 import ./jars { Jar, Outcome, max_jars }
 import ./ledger { Guess }
 import ./names { camel_name, jar_name }
@@ -24,7 +24,12 @@ pub fn situation(game: Game) -> Text {
   terms = game.ledger.terms
   others = if terms.jar_count == 2 { "Blue" } else { "Each of the others" }
   "Amber takes {liters_text(terms.smallest)}. {others} takes from {terms.least(1)} to {terms.most(1)}."
-    + " Drag a jar to the well to fill it, and then to another jar to pour."
+    + " {instruction(game.light)}"
+}
+
+table instruction(light: Light) -> Str {
+  :day   => "Drag a jar to the well to fill it, and then to another jar to pour."
+  :night => "By night nobody strikes sizes out for you, so read the clues yourself."
 }
 
 // `game` is the game just after the act that's reported.

@@ -1,0 +1,54 @@
+import test_tabs { BrowserTab, css, open_tab }
+import ./helpers { holdings, make, message, travel_to }
+
+with test_tabs
+
+// At the Moon Pool, Amber takes 3 and Blue 8. These show that 6 < B < 9, and then that 2B > 15.
+const first_clues = "+B BA -A BA -A BA"
+const last_clue = "+B BA -A BA -A BA"
+
+fn at_moon_pool() -> BrowserTab {
+  tab = open_tab("/")
+  travel_to(tab, "Moon Pool")
+  tab
+}
+
+fn chalk(tab: BrowserTab, size: Int) {
+  tab.click("Blue {size}")
+  tab.click("Chalk {size} on Blue")
+}
+
+test "by night, the page gives the statements and none of their conclusions" {
+  tab = at_moon_pool()
+  make(tab, "{first_clues} {last_clue}")
+  expect tab.texts(css("li:not(.old) .statement")) == ["2B > 15", "B < 9", "B > 6"]
+  expect tab.texts(css("li:not(.old) .lesson")) == ["A clue", "A clue", "A clue"]
+  expect tab.texts(css(".standing")) == ["The scribe is asleep"]
+  expect tab.count(css(".struck, .chalked")) == 0 and holdings(tab)[1] == "2B − 15 liters"
+
+  chalk(tab, 8)
+  expect message(tab) == "Well reckoned! Blue takes exactly 8 liters. Now water the camels."
+  expect tab.texts(css(".chalked")) == ["8"] and tab.count(css(".struck")) == 8
+  expect holdings(tab)[1] == "1 liter"
+}
+
+test "a guess that isn't proven gets the same answer whether it's right or wrong" {
+  tab = at_moon_pool()
+  make(tab, first_clues)
+  for size in [7, 8] {
+    chalk(tab, size)
+    expect message(tab) == "Blue might take {size}, but the pours allow another size too."
+  }
+
+  expect tab.count(css(".struck, .chalked")) == 0
+}
+
+test "a guess that contradicts a pour is struck, and can't be made again" {
+  tab = at_moon_pool()
+  make(tab, first_clues)
+  chalk(tab, 9)
+  expect message(tab) == "Blue can't take 9. Pour 3 ruled that out."
+  expect tab.texts(css(".struck")) == ["9"]
+  tab.click("Blue 9, ruled out")
+  expect tab.count(css(".note button")) == 0
+}
