@@ -1,6 +1,6 @@
 .panel { margin: 0; padding: 0 }
 .camp { display: grid; grid-template-columns: minmax(0, 1fr); gap: 0.8rem 1.2rem }
-.desk { display: grid; grid-template: minmax(0, 1fr) / minmax(0, 1fr); gap: 0.5rem }
+.desk { display: grid; grid-template: auto minmax(0, 1fr) / minmax(0, 1fr); gap: 0.5rem }
 .yard { display: grid; grid-template-columns: minmax(0, 1fr); gap: 0.5rem; align-content: start }
 
 /* There's always room for the longest message, so that the jars don't jump under the pointer. */

@@ -1,8 +1,10 @@
 // Unmarked Jars at the Well: a pouring riddle in which the jars' sizes have to be deduced first.
+import widgets/dialog
 import widgets/tabs
 import ./book { LedgerBook }
 import ./hand
 import ./scene { Scene }
+import ./score { Farewell, ScoreBar }
 import ./session
 import ./tags { JarTags }
 import ./trail { Trail }
@@ -20,6 +22,7 @@ view Page() {
         <Camp key="{session.well.name} {session.seed}"/>
       </tabs.Panel>
     </main>
+    <dialog.ConfirmDialog/>
   </div>
 }
 
@@ -28,9 +31,10 @@ view Camp() {
     <div class="yard">
       <Message/>
       <Scene game={session.game}/>
-      <JarTags game={session.game}/>
+      if session.game.is_won() { <Farewell/> } else { <JarTags game={session.game}/> }
     </div>
     <div class="desk">
+      <ScoreBar/>
       <LedgerBook game={session.game}/>
     </div>
   </div>

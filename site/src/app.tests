@@ -1,5 +1,5 @@
 import test_tabs { css, open_tab }
-import ./helpers { holdings, make, message, proof_of_five }
+import ./helpers { holdings, make, message, proof_of_five, serve, travel_to }
 
 with test_tabs
 
@@ -66,5 +66,16 @@ test "the camel waits for the chalk, and then takes only its exact ration" {
   tab.click("Blue jar")
   tab.click("Zahra, who wants 4 liters")
   expect message(tab) == "Zahra drank exactly 4 liters."
-  expect holdings(tab) == ["0 liters", "0 liters"] and tab.count(css(".camel.watered")) == 1
+  expect tab.texts(css(".tally")) == ["11 moves"] and tab.count(css(".camel.watered")) == 1
+}
+
+test "a camel drains the jar, and won't drink twice" {
+  tab = open_tab("/")
+  travel_to(tab, "Lone Palm")
+  make(tab, "+B BA -A BA -A BA +B BA -A BA -A BA -B AB +A AB")
+  serve(tab, "Blue", "Zahra")
+  expect holdings(tab) == ["0 liters", "0 liters"] and tab.texts(css(".ration")) == ["5"]
+  make(tab, "+A AB +A AB")
+  serve(tab, "Blue", "Zahra")
+  expect message(tab) == "Zahra has had enough." and holdings(tab) == ["0 liters", "8 liters"]
 }

@@ -12,6 +12,7 @@
 
 .movable { cursor: grab; touch-action: none }
 .movable:active { cursor: grabbing }
+.spot:disabled { pointer-events: none }
 .hovered:has(.verb) { background: #ffffff38 }
 .spot:focus-visible { outline: 3px solid light-dark(#35241a, white) }
 

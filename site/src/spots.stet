@@ -19,6 +19,7 @@ pub view SpotButtons(places: Layout) {
       style.height="{(area.bottom - area.top) / height * 100.0}%"
       aria-label={label(spot)}
       aria-pressed={if spot is :jar(jar) { some(hand.held == jar) } else { none }}
+      disabled={session.game.is_won()}
       on.click={hand.click(spot, event.click_count == 0)}
       on.pointerdown={if event.button == 0 { hand.press(spot, event.id, point_of(event)) }}
       on.pointermove={hand.move(event.id, point_of(event))}
