@@ -1,6 +1,7 @@
 // Unmarked Jars at the Well: a pouring riddle in which the jars' sizes have to be deduced first.
 import widgets/dialog
 import widgets/tabs
+import widgets/tooltips
 import ./book { LedgerBook }
 import ./hand
 import ./scene { Scene }
@@ -23,6 +24,7 @@ view Page() {
       </tabs.Panel>
     </main>
     <dialog.ConfirmDialog/>
+    <tooltips.Tooltips/>
   </div>
 }
 

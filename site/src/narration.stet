@@ -1,5 +1,6 @@
 // The sentences in which the page says what happened.
-import ./game { Game, Light, Report }
+import ./game { Act, Game, Light, Report }
+import ./guide
 import ./jars { Jar, Outcome, max_jars }
 import ./ledger { Guess }
 import ./names { camel_name, jar_name }
@@ -51,7 +52,18 @@ pub fn report_text(game: Game, report: Report) -> Text {
     :contradicted(guess) => struck_text(game, guess)
     :unproven(guess) =>
       "{jar_name(guess.jar)} might take {guess.size}, but the pours allow another size too."
-    :asked => "You asked the guide."
+    :asked => "The guide says: “{advice_text(guide.advice(game) else :ask)}”"
+  }
+}
+
+fn advice_text(act: Act) -> Text {
+  match act {
+    :move(:fill(jar)) => "Fill {jar_name(jar)}."
+    :move(:empty(jar)) => "Empty {jar_name(jar)}."
+    :move(:pour(from, to)) => "Pour {jar_name(from)} into {jar_name(to)}."
+    :offer(jar, camel) => "Take {jar_name(jar)} to {camel_name(camel)}."
+    :chalk(guess) => "The clues leave only {guess.size} for {jar_name(guess.jar)}. Chalk it."
+    :ask => "There's nothing left to do."
   }
 }
 

@@ -1,6 +1,7 @@
 // The count of moves, the ways to begin again, and the card that ends a game.
 import icons { Icon }
 import widgets/dialog
+import ./hand
 import ./route { Well }
 import ./session
 import ./trail { StarRow }
@@ -10,7 +11,17 @@ pub view ScoreBar() {
     <p class="tally">
       <b>"{session.game.moves}"</b>if session.game.moves == 1 { " move" } else { " moves" }
     </p>
-    <p class="par">"par {session.par}"</p>
+    <p class="par" data-tip="The moves that the guide needs, knowing no more than you">
+      "par {session.par}"
+    </p>
+    <button
+      class="small"
+      data-tip="Ask the guide, for the price of one move"
+      disabled={session.game.is_won()}
+      on.click={hand.play(:ask)}
+    >
+      "Hint"
+    </button>
     <button
       class="small"
       disabled={session.game.moves == 0}

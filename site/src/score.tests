@@ -1,5 +1,5 @@
-import test_tabs { css, open_tab }
-import ./helpers { holdings, make, serve, win_first_well }
+import test_tabs { BrowserTab, css, open_tab }
+import ./helpers { holdings, make, message, serve, travel_to, win_first_well }
 
 with test_tabs
 
@@ -54,4 +54,38 @@ test "new jars bring other rations" {
 
 test "beating par is noticed" {
   expect verdict(20, 23) == "You took 20 moves, and beat the guide by 3."
+}
+
+test "a hint costs one move, however often it's repeated" {
+  tab = open_tab("/")
+  tab.click("Hint")
+  tab.reload()
+  tab.click("Hint")
+  expect message(tab) == "The guide says: “Fill Amber.”" and tab.texts(css(".tally")) == ["1 move"]
+}
+
+fn obey_hint(tab: BrowserTab) {
+  tab.click("Hint")
+  hint = message(tab).replace("The guide says: “", "").replace("”", "").replace(".", "")
+  match hint.split(' ').list() {
+    ["Pour", from, "into", to] => make(tab, "{from[..1]}{to[..1]}")
+    ["Take", jar, "to", camel] => serve(tab, jar, camel)
+    ["The", "clues", "leave", "only", size, "for", jar, ..] => {
+      tab.click("{jar} {size}")
+      tab.click("Chalk {size} on {jar}")
+    }
+    else => tab.click(hint)
+  }
+}
+
+test "doing what each hint says wins the last well" {
+  set_time_limit(120s)
+  tab = open_tab("/")
+  travel_to(tab, "Well of Stars")
+  while tab.count(css(".farewell")) == 0 { obey_hint(tab) }
+
+  // There was a hint for each of the guide's 30 moves, and for each of 3 free chalk marks.
+  expect tab.texts(css(".score p")) == ["63 moves", "par 30"]
+  expect tab.texts(css(".chalked")) == ["11", "18", "13"]
+  expect tab.texts(css(".total")) == ["The route ends here, with 1 of 24 stars."]
 }

@@ -39,6 +39,13 @@ fn stars_of(played: Game) -> Stars {
 
 pub fn play(act: Act) {
   if @game.is_won() { return }
+
+  // The guide repeats herself for free.
+  if act == :ask and @visit.acts.last() == act {
+    @news = News { report: :asked, proved: [] }
+    return
+  }
+
   var next = copy @game
   report = next.play(act)
   proved = next.chalk_marks().filter(mark => @game.chalked_size(mark.jar) is none)
