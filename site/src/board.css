@@ -17,10 +17,12 @@
   font-variant-numeric: lining-nums;
   text-align: center;
   cursor: pointer;
+  touch-action: manipulation;
   transition: background-color 0.6s, color 0.6s;
 }
 
 .size[aria-pressed="true"] { box-shadow: inset 0 0 0 2px var(--foreground) }
+.penciled { background: none; color: var(--muted-foreground); font-weight: 400; text-decoration: line-through }
 .chalked { background: var(--ink); color: var(--paper) }
 
 .struck {

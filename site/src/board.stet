@@ -1,63 +1,91 @@
 // A row of sizes for each unknown jar, in which those that are ruled out get struck. By night
-// it's also where the player names a size.
+// it's also where the player keeps notes in pencil, and names a size.
 import ./game { Game }
 import ./hand
 import ./ledger { Guess }
 import ./names { glaze, jar_name }
 import ./narration { struck_text }
+import ./session
 
 pub view SizeBoard(game: Game) {
   var chosen: Guess? = none
+
+  // A size that's left to the player goes from plain to penciled out to chosen, and back.
+  fn touch(guess: Guess) {
+    if @chosen == guess {
+      @chosen = none
+    } else if is_left_to_player(game, guess) {
+      @chosen = if session.penciled.has(guess) { guess } else { none }
+      session.toggle_pencil(guess)
+    } else {
+      @chosen = guess
+    }
+  }
+
+  fn chalk(guess: Guess) {
+    hand.play(:chalk(guess))
+    @chosen = none
+  }
 
   for jar in 1..game.jar_count() {
     <div class="sizes {glaze(jar).name}" role="group" aria-label="Sizes for {jar_name(jar)}">
       <span class="letter" aria-hidden="true">{glaze(jar).letter}</span>
       for size in game.ledger.terms.choices(jar) {
         guess = Guess { jar, size }
-        <button
-          class="plain size"
-          class.struck={game.is_struck(guess)}
-          class.chalked={game.chalked_size(jar) == size}
-          aria-label="{jar_name(jar)} {size}{if game.is_struck(guess) { ", ruled out" } else { "" }}"
-          aria-pressed={@chosen == guess}
-          on.click={@chosen = if @chosen == guess { none } else { guess }}
-        >
-          "{size}"
-        </button>
+        <SizeButton game={game} guess={guess} is_chosen={@chosen == guess} on.touch={touch(guess)}/>
       }
     </div>
   }
   <div class="note" tabindex="-1">
-    <p aria-live="polite">{note(game, @chosen)}</p>
-    if @chosen is some(guess) and can_chalk(game, guess) {
-      <button
-        class="primary small"
-        on.click={
-          hand.play(:chalk(guess))
-          @chosen = none
-        }
-      >
+    <p aria-live="polite">
+      if @chosen is some(guess) { {note_on(game, guess)} } else { {prompt(game)} }
+    </p>
+    if @chosen is some(guess) and is_left_to_player(game, guess) {
+      <button class="primary small" on.click={chalk(guess)}>
         "Chalk {guess.size} on {jar_name(guess.jar)}"
       </button>
     }
   </div>
 }
 
-fn can_chalk(game: Game, guess: Guess) -> Bool {
+view SizeButton(game: Game, guess: Guess, is_chosen: Bool, on.touch) {
+  live is_struck = game.is_struck(guess)
+  live is_penciled = is_left_to_player(game, guess) and session.penciled.has(guess)
+  live mark = if @is_struck { ", ruled out" } else if @is_penciled { ", penciled out" } else { "" }
+
+  <button
+    class="plain size"
+    class.struck={@is_struck}
+    class.penciled={@is_penciled}
+    class.chalked={game.chalked_size(guess.jar) == guess.size}
+    aria-label="{jar_name(guess.jar)} {guess.size}{@mark}"
+    aria-pressed={is_chosen}
+    on.click={on.touch()}
+  >
+    "{guess.size}"
+  </button>
+}
+
+fn is_left_to_player(game: Game, guess: Guess) -> Bool {
   game.light == :night and game.chalked_size(guess.jar) is none and not game.is_struck(guess)
 }
 
-fn note(game: Game, chosen: Guess?) -> Text {
-  if chosen is none and game.light == :night and game.known_jars() is none {
-    return "When the clues leave a jar just one size, choose it here."
+fn prompt(game: Game) -> Text {
+  // On a phone, the page's own message may be out of sight from here.
+  if session.news?.report is some(:unproven(_) | :contradicted(_)) { return session.message }
+  if game.light == :night and game.known_jars() is none {
+    return "Press a size once to pencil it out, or twice if you think that the clues prove it."
   }
 
-  guess = chosen else return "Choose a size to see where it stands."
-  if can_chalk(game, guess) { return "It costs a move if the pours don't prove it." }
+  "Choose a size to see where it stands."
+}
+
+fn note_on(game: Game, guess: Guess) -> Text {
+  if is_left_to_player(game, guess) { return "It costs a move if the pours don't prove it." }
   if game.is_struck(guess) { return struck_text(game, guess) }
-  if game.chalked_size(guess.jar) is not none {
-    return "{jar_name(guess.jar)} takes exactly {guess.size} liters."
+  if game.chalked_size(guess.jar) is none {
+    return "{jar_name(guess.jar)} could still take {guess.size}."
   }
 
-  "{jar_name(guess.jar)} could still take {guess.size}."
+  "{jar_name(guess.jar)} takes exactly {guess.size} liters."
 }

@@ -15,6 +15,7 @@ fn at_moon_pool() -> BrowserTab {
 
 fn chalk(tab: BrowserTab, size: Int) {
   tab.click("Blue {size}")
+  tab.click("Blue {size}, penciled out")
   tab.click("Chalk {size} on Blue")
 }
 
@@ -51,4 +52,17 @@ test "a guess that contradicts a pour is struck, and can't be made again" {
   expect tab.texts(css(".struck")) == ["9"]
   tab.click("Blue 9, ruled out")
   expect tab.count(css(".note button")) == 0
+}
+
+test "pencil marks are the player's own: they're free, may be wrong, and last until the ledger is wiped" {
+  tab = at_moon_pool()
+  tab.click("Blue 4")
+  tab.click("Blue 8")
+  make(tab, "+B")
+  tab.reload()
+  expect tab.texts(css(".penciled")) == ["4", "8"] and tab.count(css(".struck")) == 0
+  expect tab.texts(css(".tally")) == ["1 move"]
+  tab.click("Start over")
+  tab.click("Wipe it")
+  expect tab.count(css(".penciled")) == 0
 }

@@ -2,12 +2,13 @@
 // those, so no saved text can make one that breaks the rules.
 import json { Json }
 import ./game { Act }
+import ./ledger { Guess }
 import ./route { Well }
 
 pub type Stars = Int where 0 <= it <= 3
 
 // `stars` is the best that has been earned at the well, with any jars.
-pub data Visit { seed: Int, acts: List<Act> = [], stars: Stars = 0 }
+pub data Visit { seed: Int, acts: List<Act> = [], penciled: List<Guess> = [], stars: Stars = 0 }
 pub data Journey { at: Well = :gate, visits: Map<Well, Visit> = Map() }
 pub Journey is Json
 

@@ -71,7 +71,7 @@ fn obey_hint(tab: BrowserTab) {
     ["Pour", from, "into", to] => make(tab, "{from[..1]}{to[..1]}")
     ["Take", jar, "to", camel] => serve(tab, jar, camel)
     ["The", "clues", "leave", "only", size, "for", jar, ..] => {
-      tab.click("{jar} {size}")
+      tab.double_click("{jar} {size}")
       tab.click("Chalk {size} on {jar}")
     }
     else => tab.click(hint)

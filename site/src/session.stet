@@ -17,6 +17,7 @@ live saved = storage.slot("journey", Journey {}, on.outside_change: @news = none
 
 pub live well = @saved.value.at
 pub live seed = @visit.seed
+pub live penciled = @visit.penciled
 pub live game = @dealt.after(@visit.acts)
 pub live par = guide.par(@dealt)
 pub live stars = stars_of(@game)
@@ -50,10 +51,15 @@ pub fn play(act: Act) {
   report = next.play(act)
   proved = next.chalk_marks().filter(mark => @game.chalked_size(mark.jar) is none)
   if next != @game {
-    save(Visit { seed: @seed, acts: @visit.acts + [act], stars: stars_of(next) })
+    save(Visit { ..@visit, acts: @visit.acts + [act], stars: stars_of(next) })
   }
 
   @news = News { report, proved }
+}
+
+pub fn toggle_pencil(guess: Guess) {
+  others = @penciled.filter(other => other != guess)
+  save(Visit { ..@visit, penciled: if @penciled.has(guess) { others } else { others + [guess] } })
 }
 
 pub fn travel_to(place: Well) {
