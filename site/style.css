@@ -29,7 +29,6 @@
 }
 
 h2, h3 { font-family: var(--font-heading) }
-.page h1 { margin: 0; font-size: clamp(1.15rem, 4vw, 1.7rem) }
 
 /* Each jar has a glaze for its picture, and an ink in which its name can be read on the page. */
 .amber { --glaze: #e39a2d; --ink: light-dark(#935a00, #f3b85a) }

@@ -1,3 +1,8 @@
+.masthead { display: flex; align-items: center; gap: 0.2rem }
+hgroup { display: flex; flex: 1; flex-flow: row wrap; align-items: baseline; gap: 0 1rem }
+hgroup p { margin: 0; color: var(--muted-foreground); font: italic clamp(0.85rem, 2.5vw, 1.05rem) var(--font-heading) }
+h1 { margin: 0; font-size: clamp(1.25rem, 4vw, 1.7rem) }
+
 .panel { margin: 0; padding: 0 }
 .camp { display: grid; grid-template-columns: minmax(0, 1fr); gap: 0.8rem 1.2rem }
 .desk { display: grid; grid-template: auto minmax(0, 1fr) / minmax(0, 1fr); gap: 0.5rem }

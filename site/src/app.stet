@@ -4,6 +4,8 @@ import widgets/tabs
 import widgets/tooltips
 import ./book { LedgerBook }
 import ./hand
+import ./help { Help }
+import ./keys
 import ./scene { Scene }
 import ./score { Farewell, ScoreBar }
 import ./session
@@ -15,8 +17,9 @@ view Page() {
     class="page"
     class.light={session.well.light == :day}
     class.dark={session.well.light == :night}
+    on.keydown={keys.press(event)}
   >
-    <h1>"Unmarked Jars at the Well"</h1>
+    <Masthead/>
     <Trail/>
     <main>
       <tabs.Panel id="wells" class="panel">
@@ -26,6 +29,16 @@ view Page() {
     <dialog.ConfirmDialog/>
     <tooltips.Tooltips/>
   </div>
+}
+
+view Masthead() {
+  <header class="masthead">
+    <hgroup>
+      <h1>"Unmarked Jars at the Well"</h1>
+      <p>"Deduce each jar's size. Then water the camels."</p>
+    </hgroup>
+    <Help/>
+  </header>
 }
 
 view Camp() {

@@ -50,6 +50,7 @@ pub fn put_down() { (@held, @grip, @lacks_jar) = (none, none, false) }
 
 // The first touch picks a jar up, and the second uses it or puts it down.
 pub fn touch(spot: Spot) {
+  if session.game.is_won() { return }
   if @held is some(jar) {
     if spot == :jar(jar) { put_down() } else { play(spot.act_with(jar)) }
   } else if spot is :jar(jar) {

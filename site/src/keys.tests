@@ -1,0 +1,41 @@
+import test_tabs { BrowserTab, css, open_tab }
+import ./helpers { holdings }
+
+with test_tabs
+
+fn press_each(tab: BrowserTab, letters: Str) {
+  for letter in letters.replace(" ", "").chars { tab.press("{letter}") }
+}
+
+test "a game can be won from the keyboard, after which the keys do nothing" {
+  tab = open_tab("/")
+  press_each(tab, "af ab af ab be ab af ab b1")
+  expect tab.texts(css(".award")) == ["★★★"]
+  press_each(tab, "af h a")
+  expect tab.texts(css(".tally")) == ["9 moves"] and tab.count(css(".held")) == 0
+}
+
+test "a jar that wasn't dealt has no key" {
+  tab = open_tab("/")
+  press_each(tab, "a c f")
+  expect holdings(tab) == ["3 liters", "0 liters"]
+}
+
+test "Escape lets go of a jar in the middle of a drag" {
+  tab = open_tab("/")
+  tab.point_at("Blue jar", 40.0, 40.0)
+  tab.pointer_down()
+  tab.point_at("The well", 40.0, 40.0)
+  tab.press("escape")
+  tab.pointer_up()
+  expect holdings(tab) == ["0 liters", "0 liters"] and tab.count(css(".held")) == 0
+}
+
+test "the keys rest while the rules are open" {
+  tab = open_tab("/")
+  tab.click("How to play")
+  press_each(tab, "af")
+  tab.click("Close")
+  press_each(tab, "bf")
+  expect holdings(tab) == ["0 liters", "B liters"]
+}
