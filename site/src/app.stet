@@ -9,6 +9,7 @@ import ./keys
 import ./scene { Scene }
 import ./score { Farewell, ScoreBar }
 import ./session
+import ./sound { SoundSwitch }
 import ./tags { JarTags }
 import ./trail { Trail }
 
@@ -37,6 +38,7 @@ view Masthead() {
       <h1>"Unmarked Jars at the Well"</h1>
       <p>"Deduce each jar's size. Then water the camels."</p>
     </hgroup>
+    <SoundSwitch/>
     <Help/>
   </header>
 }

@@ -3,6 +3,7 @@ import ./game { Act }
 import ./jars { Jar }
 import ./layout { Point, Spot }
 import ./session
+import ./sound
 
 // A press that moves less far than this, in the picture's units, is a click.
 const drag_distance = 16.0
@@ -43,7 +44,7 @@ task let_go {
 pub fn play(act: Act) {
   @drop_offset = @drag_offset else Point {}
   put_down()
-  session.play(act)
+  if session.play(act) is some(news) { sound.announce(news) }
 }
 
 pub fn put_down() { (@held, @grip, @lacks_jar) = (none, none, false) }

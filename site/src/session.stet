@@ -38,23 +38,21 @@ fn stars_of(played: Game) -> Stars {
   if played.is_won() { stars_for(played.moves, @par) } else { 0 }
 }
 
-pub fn play(act: Act) {
-  if @game.is_won() { return }
-
-  // The guide repeats herself for free.
-  if act == :ask and @visit.acts.last() == act {
-    @news = News { report: :asked, proved: [] }
-    return
-  }
-
+// This does nothing, and returns none, once the game is won.
+pub fn play(act: Act) -> News? {
+  if @game.is_won() { return none }
   var next = copy @game
   report = next.play(act)
   proved = next.chalk_marks().filter(mark => @game.chalked_size(mark.jar) is none)
-  if next != @game {
+
+  // The guide repeats herself for free.
+  is_repeated_hint = act == :ask and @visit.acts.last() == act
+  if next != @game and not is_repeated_hint {
     save(Visit { ..@visit, acts: @visit.acts + [act], stars: stars_of(next) })
   }
 
   @news = News { report, proved }
+  @news
 }
 
 pub fn toggle_pencil(guess: Guess) {
