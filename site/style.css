@@ -32,8 +32,8 @@ h2, h3 { font-family: var(--font-heading) }
 
 /* Each jar has a glaze for its picture, and an ink in which its name can be read on the page. */
 .amber { --glaze: #e39a2d; --ink: light-dark(#935a00, #f3b85a) }
-.blue { --glaze: #3573b9; --ink: light-dark(#235fa6, #8fbdf5) }
+.blue { --glaze: light-dark(#3573b9, #4088d6); --ink: light-dark(#235fa6, #8fbdf5) }
 .coral { --glaze: #dc6553; --ink: light-dark(#b63d2b, #ff9d8c) }
-.damson { --glaze: #84559f; --ink: light-dark(#764393, #d0a7ec) }
+.damson { --glaze: light-dark(#84559f, #9a66b8); --ink: light-dark(#764393, #d0a7ec) }
 
 button:not(.plain, .ghost, .primary, .danger, [role="tab"]) { box-shadow: inset 0 0 0 1px var(--rule) }

@@ -79,3 +79,19 @@ test "a camel drains the jar, and won't drink twice" {
   serve(tab, "Blue", "Zahra")
   expect message(tab) == "Zahra has had enough." and holdings(tab) == ["0 liters", "8 liters"]
 }
+
+test "the largest game fits a phone" {
+  tab = open_tab("/")
+  tab.resize(360, 740)
+  tab.click(css("[role=tab]:last-child"))
+  make(tab, "+B BA BC +D DC -A CA CB +D DB DC")
+  expect not tab.overflows_horizontally(css("html"))
+  expect not tab.overflows_horizontally(css("[role=tablist]"))
+}
+
+test "clicking at random never breaks the page" {
+  set_time_limit(120s)
+  tab = open_tab("/")
+  travel_to(tab, each("Salt Flats", "Jackal's Rest"))
+  tab.run_random_steps(60)
+}

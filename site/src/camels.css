@@ -36,11 +36,15 @@
 }
 
 /* A camel that has had its drink folds its legs and sits down. */
-.watered .legs { scale: 1 0.25 }
+.folded { opacity: 0 }
+.watered .folded { opacity: 1 }
+.watered .legs { scale: 1 0.25; opacity: 0 }
 .watered .torso, .watered .wish { translate: 0 64px }
 
 @media (prefers-reduced-motion: no-preference) {
-  .legs, .torso, .wish { transition: scale 0.7s 1.1s, translate 0.7s 1.1s }
+  .watered :is(.legs, .folded, .torso, .wish) {
+    transition: scale 0.7s 1.1s, translate 0.7s 1.1s, opacity 0.2s 1.55s;
+  }
   .head { transform-origin: -36px -100px; animation: nod 3.4s ease-in-out infinite alternate }
   .camel-1 .head { animation-delay: -1.3s }
   .camel-2 .head { animation-delay: -2.6s }

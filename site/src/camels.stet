@@ -21,6 +21,7 @@ pub view Dromedary(camel: Camel, ration: Liters, is_thirsty: Bool) {
         d="M-25 -109 Q5 -101 36 -109 M-24 -132 l10 8 l10 -8 l9 8 l9 -8 l10 8 l10 -8"
       />
       <path class="tassels" d="M-23 -93 Q5 -86 36 -93"/>
+      <path class="leg far folded" d="M-22 -76 L-50 -69 H-18 M46 -80 L24 -69 H56"/>
       <Head is_thirsty={is_thirsty}/>
     </g>
     <g class="wish" transform="translate(-72 -232)">

@@ -2,7 +2,7 @@ p, h2 { margin: 0 }
 
 .score { display: flex; flex-wrap: wrap; align-items: center; gap: 0.35rem; min-height: 2.875rem }
 .tally b { font: 700 1.6rem var(--font-heading); font-variant-numeric: lining-nums }
-.par { flex: 1; padding-top: 0.45rem; color: var(--muted-foreground); white-space: nowrap }
+.par { flex: 1; padding: 0.4rem 0 0 0.3rem; color: var(--muted-foreground); white-space: nowrap }
 
 .farewell {
   display: flex;

@@ -29,3 +29,10 @@ b { color: var(--ink) }
 
 .chores { display: flex; flex-wrap: wrap; gap: 0.3rem }
 .chores button { flex: 1 1 3.4rem }
+
+/* The words get a fixed number of lines, so that the buttons stay under the thumb. */
+@media (width < 40rem) {
+  b { display: block }
+  .level { line-height: 1.25 }
+  .holding { align-content: center; min-height: 2lh }
+}
