@@ -66,3 +66,10 @@ test "pencil marks are the player's own: they're free, may be wrong, and last un
   tab.click("Wipe it")
   expect tab.count(css(".penciled")) == 0
 }
+
+test "pencil marks can be wiped before any move is made" {
+  tab = at_moon_pool()
+  expect tab.is_disabled("Start over")
+  tab.click("Blue 4")
+  expect not tab.is_disabled("Start over")
+}

@@ -17,9 +17,20 @@ pub table Well | title: Str | jar_count: JarCount | smallest: Liters | largest: 
   stars  | "Well of Stars" | 4 | 7 | 19 | 3 | :night | 4
 }
 
-pub fn Well.deal(self, seed: Int) -> Game {
+fn Well.draw(self, seed: Int) -> Deal {
   terms = Terms { jar_count: @jar_count, smallest: @smallest, largest: @largest }
-  Game(Deal(terms, @camels, seed), @light)
+  Deal(terms, @camels, seed)
+}
+
+pub fn Well.deal(self, seed: Int) -> Game { Game(@draw(seed), @light) }
+
+// The first seed from `start` on that deals other jars than `present` does. The early wells have
+// so few sets of jars that a seed taken at random would often repeat them.
+pub fn Well.seed_for_new_jars(self, present: Int, start: Int) -> Int {
+  sizes = @draw(present).sizes
+  var seed = start
+  while @draw(seed).sizes == sizes { seed += 1 }
+  seed
 }
 
 pub fn Well.next(self) -> Well? { Well.all.get(Int(self) + 1) }

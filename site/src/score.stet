@@ -24,18 +24,22 @@ pub view ScoreBar() {
     </button>
     <button
       class="small"
-      disabled={session.game.moves == 0}
+      disabled={not session.has_begun}
       on.click={await begin_again(session.seed)}
     >
       "Start over"
     </button>
-    <button class="small" on.click={await begin_again(Random.below(1_000_000))}>"New jars"</button>
+    <button class="small" on.click={await begin_again(new_seed())}>"New jars"</button>
   </div>
+}
+
+fn new_seed() -> Int {
+  session.well.seed_for_new_jars(session.seed, Random.below(1_000_000))
 }
 
 fn begin_again(seed: Int) {
   well = session.well
-  if session.game.moves > 0 and not session.game.is_won() {
+  if session.has_begun and not session.game.is_won() {
     detail = "Your pours at this well will be forgotten. You keep any stars."
     if not await dialog.confirm("Wipe the ledger?", detail: detail, accept: "Wipe it") { return }
   }

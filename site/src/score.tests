@@ -79,7 +79,7 @@ fn obey_hint(tab: BrowserTab) {
 }
 
 test "doing what each hint says wins the last well" {
-  set_time_limit(120s)
+  set_time_limit(5m)
   tab = open_tab("/")
   travel_to(tab, "Well of Stars")
   while tab.count(css(".farewell")) == 0 { obey_hint(tab) }

@@ -18,6 +18,7 @@ live saved = storage.slot("journey", Journey {}, on.outside_change: @news = none
 pub live well = @saved.value.at
 pub live seed = @visit.seed
 pub live penciled = @visit.penciled
+pub live has_begun = @game.moves > 0 or not @penciled.is_empty()
 pub live game = @dealt.after(@visit.acts)
 pub live par = guide.par(@dealt)
 pub live stars = stars_of(@game)
