@@ -1,7 +1,7 @@
 // One visit to a well: chalk every jar's size on it, and then water the camels.
 import ./algebra { Observation, observe }
 import ./deal { Deal, max_camels }
-import ./jars { Jar, Jars, Liters, Move, max_jars }
+import ./jars { Jar, Jars, Liters, Move, Sizes, max_jars }
 import ./ledger { Guess, Ledger, explains, replay }
 
 pub type Camel = Int where 0 <= it < max_camels
@@ -111,6 +111,8 @@ fn costs_a_move(report: Report) -> Bool {
 
 fn Game.move_water(edit self, move: Move) -> Report {
   claim @deal == old @deal and @drunk == old @drunk and @jars == (old @jars).after(move)
+  claim @ledger.seen == old @ledger.seen
+    or @ledger.seen == old @ledger.seen + [observe(old @jars, move)]
 
   if not @jars.is_changed_by(move) { return :pointless(move) }
   observation = observe(@jars, move)
@@ -165,6 +167,11 @@ fn Game.chalk_what_is_proven(edit self) {
 // Whether the page shows this size crossed out.
 pub fn Game.is_struck(self, guess: Guess) -> Bool {
   claim if result { @deal.sizes[guess.jar] != guess.size }
+  claim every sizes: Sizes {
+    if result and sizes[guess.jar] == guess.size and @ledger.terms.allows(sizes) {
+      not explains(sizes, @ledger.seen)
+    }
+  }
 
   is_shown = @light == :day or @is_chalked[guess.jar] or @wrong_guesses.has(guess)
   is_shown and not @ledger.can_be(guess.jar, guess.size)
