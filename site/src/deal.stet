@@ -42,9 +42,6 @@ pub proof fn every_ration_can_be_measured(deal: Deal, jars: Jars, camel: Int) {
   claim any recipe: Recipe {
     recipe.liters == deal.rations()[camel] and recipe.works_from(emptied)
   }
-
-  prove emptied == Jars(deal.sizes)
-  prove deal.recipes[camel].works_from(emptied)
 }
 
 fn is_riddle(recipe: Recipe) -> Bool { recipe.moves.size >= riddle_moves }

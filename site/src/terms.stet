@@ -33,11 +33,7 @@ pub fn Terms.every_set(self) -> List<Sizes> {
 
   var sets = List<Sizes>()
   for b in @least(1)..=@most(1) {
-    invariant @lists_all_before(sets, b, 0, 0)
-
     for c in @least(2)..=@most(2) {
-      invariant @lists_all_before(sets, b, c, 0)
-
       for d in @least(3)..=@most(3) {
         invariant @lists_all_before(sets, b, c, d)
 
@@ -49,6 +45,7 @@ pub fn Terms.every_set(self) -> List<Sizes> {
   sets
 }
 
+// Whether `sets` has just the allowed sizes that come before b, c, d in dictionary order.
 spec fn Terms.lists_all_before(self, sets: [Sizes], b: Int, c: Int, d: Int) -> Bool {
   every sizes: Sizes {
     sets.has(sizes)
