@@ -78,6 +78,9 @@ test "a camel drains the jar, and won't drink twice" {
   make(tab, "+A AB +A AB")
   serve(tab, "Blue", "Zahra")
   expect message(tab) == "Zahra has had enough." and holdings(tab) == ["0 liters", "8 liters"]
+  tab.click("Blue jar")
+  tab.click("Idris, who wants 5 liters")
+  expect message(tab) == "Idris spits. Blue has 8 liters, and the ration is 5."
 }
 
 test "the largest game fits a phone" {

@@ -1,5 +1,5 @@
 import test_tabs { css, open_tab }
-import ./helpers { make, proof_of_five }
+import ./helpers { make, proof_of_five, travel_to }
 
 with test_tabs
 
@@ -32,4 +32,27 @@ test "a struck size names the pour that struck it" {
   expect tab.texts(css(".note p")) == ["Blue can't take 4. Pour 4 ruled that out."]
   tab.click("Blue 7, ruled out")
   expect tab.texts(css(".note p")) == ["Blue can't take 7. Pour 2 ruled that out."]
+}
+
+test "a pour between two unknown jars can strike sizes from both" {
+  tab = open_tab("/")
+  travel_to(tab, "Salt Flats")
+  make(tab, "+B BC")
+  expect tab.texts(css(".standing")) == ["21 possibilities left"]
+  make(tab, "+B BC")
+  expect tab.texts(css(".statement")) == ["2B < C", "B < C"]
+  expect tab.texts(css(".lesson"))
+    == ["Rules out 5–9 for Blue; 5–8 for Coral", "Rules out 10 for Blue; 4 for Coral"]
+  expect tab.texts(css(".blue .chalked")) == ["4"]
+  expect tab.texts(css(".coral .size:not(.struck)")) == ["9", "10"]
+}
+
+test "a pour may rule out only combinations, or say nothing about any unknown jar" {
+  tab = open_tab("/")
+  travel_to(tab, "Salt Flats")
+  make(tab, "+A AB BA AB +C CB")
+  expect tab.texts(css(".statement")) == ["C + 3 > B", "B > 3", "–", "B > 3"]
+  expect tab.texts(css(".event"))[2] == "Blue into Amber: both at once"
+  expect tab.texts(css(".lesson"))[0] == "Rules out some combinations"
+  expect tab.texts(css(".standing")) == ["39 possibilities left"] and tab.count(css(".struck")) == 0
 }
