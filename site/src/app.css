@@ -22,7 +22,7 @@ h1 { margin: 0; font-size: clamp(1.25rem, 4vw, 1.7rem) }
   .camp { grid-template-columns: minmax(0, 1fr) 26rem }
 
   /* The yard sets the height, and the ledger scrolls within it. */
-  .desk { contain: size }
+  .desk { contain: size; min-height: 37rem }
 }
 
 @media (width < 40rem) {
