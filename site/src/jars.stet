@@ -19,7 +19,11 @@ pub type Outcome = ran_dry | brimmed | both
 pub type Jars { pub readonly sizes: Sizes, pub readonly water: [Liters; max_jars] }
   claim every jar in 0..max_jars { @water[jar] <= @sizes[jar] }
 
-pub fn Jars.new(sizes: Sizes) -> Jars { Jars { sizes, water: [0, 0, 0, 0] } }
+pub fn Jars.new(sizes: Sizes) -> Jars {
+  claim result.sizes == sizes and result.water.sum() == 0
+
+  Jars { sizes, water: [0, 0, 0, 0] }
+}
 
 pub fn Jars.is_empty(self, jar: Jar) -> Bool { @water[jar] == 0 }
 pub fn Jars.is_full(self, jar: Jar) -> Bool { @water[jar] == @sizes[jar] }
@@ -29,6 +33,15 @@ pub fn Jars.after(self, move: Move) -> Jars {
 
   // A pour never creates or loses water.
   claim if move is :pour(_, _) { result.water.sum() == @water.sum() }
+
+  // A move touches only the jars that it names.
+  claim every each, liters in result.water {
+    match move {
+      :fill(jar) => liters == if each == jar { @sizes[each] } else { @water[each] }
+      :empty(jar) => liters == if each == jar { 0 } else { @water[each] }
+      :pour(from, to) => each == from or each == to or liters == @water[each]
+    }
+  }
 
   var water = @water
   match move {

@@ -18,6 +18,17 @@ pub spec fn explains(sizes: Sizes, seen: [Observation]) -> Bool {
   explains(sizes, earlier) and observe(replay(sizes, earlier), latest.move()) == latest
 }
 
+proof fn one_more(seen: [Observation], latest: Observation) {
+  claim every sizes: Sizes {
+    replay(sizes, seen + [latest]) == replay(sizes, seen).after(latest.move())
+  }
+
+  claim every sizes: Sizes {
+    explains(sizes, seen + [latest])
+      == (explains(sizes, seen) and observe(replay(sizes, seen), latest.move()) == latest)
+  }
+}
+
 pub data Guess { jar: Jar, size: Liters }
 
 // The record of one pour. It can be news and yet strike no size, as when it only relates two jars.
@@ -52,12 +63,28 @@ pub fn Ledger.record(edit self, observation: Observation) {
 fn Ledger.narrow(edit self, observation: Observation) {
   claim @seen == old @seen + [observation] and @terms == old @terms
 
+  spec seen = @seen + [observation]
+  proof one_more(@seen, observation)
+
   if observation is :poured(from, to, outcome) {
     statement = @contents.statement(from, to, outcome)
+    prove every sizes in @possible { statement.holds_for(sizes) == explains(sizes, seen) } by {
+      algebra.statement_is_exact(@contents, replay(sizes, @seen), from, to, outcome)
+    }
+
     @possible.retain(sizes => statement.is_true_of(sizes))
   }
 
-  @contents = @contents.after(observation)
+  contents = @contents.after(observation)
+  prove every sizes: Sizes {
+    @possible.has(sizes) == (old @possible.has(sizes) and explains(sizes, seen))
+  }
+
+  prove every sizes in @possible { contents.describes(replay(sizes, seen)) } by {
+    algebra.contents_follow_water(@contents, replay(sizes, @seen), observation)
+  }
+
+  @contents = contents
   @seen.push(observation)
 }
 
