@@ -34,6 +34,10 @@ pub data Guess { jar: Jar, size: Liters }
 // The record of one pour. It can be news and yet strike no size, as when it only relates two jars.
 pub data Line { from: Jar, to: Jar, statement: Statement, is_news: Bool, struck: List<Guess> }
 
+pub spec fn Line.is_true_of(self, sizes: Sizes) -> Bool {
+  @statement.holds_for(sizes) and every guess in @struck { sizes[guess.jar] != guess.size }
+}
+
 pub type Ledger {
   pub readonly terms: Terms,
   pub readonly seen: List<Observation> = [],
@@ -46,11 +50,72 @@ pub type Ledger {
     @possible.has(sizes) == (@terms.allows(sizes) and explains(sizes, @seen))
   }
   claim every sizes in @possible { @contents.describes(replay(sizes, @seen)) }
+  // No line is false of any jars that could be the real ones, or strikes one of their sizes.
+  claim every line in @lines {
+    every sizes in @possible { line.is_true_of(sizes) }
+  }
 
-pub fn Ledger.new(terms: Terms) -> Ledger { Ledger { terms, possible: terms.every_set() } }
+pub fn Ledger.new(terms: Terms) -> Ledger {
+  claim result.terms == terms and result.seen.is_empty() and result.lines.is_empty()
+  claim result.has_a_line_for_each_loss()
+
+  possible = terms.every_set()
+  prove every size: Liters {
+    if terms.smallest < size <= terms.largest { possible.has(all_alike(terms, size)) }
+  }
+
+  Ledger { terms, possible }
+}
+
+spec fn all_alike(terms: Terms, size: Liters) -> Sizes {
+  [
+    terms.smallest,
+    size,
+    if terms.jar_count > 2 { size } else { 0 },
+    if terms.jar_count > 3 { size } else { 0 },
+  ]
+}
+
+pub spec fn Ledger.leaves_open(self, guess: Guess) -> Bool {
+  any sizes in @possible { sizes[guess.jar] == guess.size }
+}
+
+// Whether each size that's been ruled out was struck by some line, which the page can then name.
+pub spec fn Ledger.has_a_line_for_each_loss(self) -> Bool {
+  every guess: Guess {
+    if 1 <= guess.jar < @terms.jar_count and @terms.smallest < guess.size <= @terms.largest {
+      @leaves_open(guess) or any line in @lines { line.struck.has(guess) }
+    }
+  }
+}
+
+// Whether this line says just what the ledger learned between `before` and `after`.
+spec fn Line.accounts_for(self, before: Ledger, after: Ledger) -> Bool {
+  (every sizes in before.possible { @statement.holds_for(sizes) == after.possible.has(sizes) })
+    and @is_news == (any sizes in before.possible { not after.possible.has(sizes) })
+    and every guess: Guess {
+      @struck.has(guess)
+        == (1 <= guess.jar < before.terms.jar_count
+          and before.leaves_open(guess)
+          and not after.leaves_open(guess))
+    }
+}
+
+// Whether this is the ledger `before`, with one more move recorded. A pour adds one line, which
+// names its jars and its outcome, and no line is ever changed.
+pub spec fn Ledger.follows(self, before: Ledger, observation: Observation) -> Bool {
+  if @terms != before.terms or @seen != before.seen + [observation] { return false }
+  :poured(from, to, outcome) = observation else return @lines == before.lines
+  line = @lines.last() else return false
+  @lines == before.lines + [line]
+    and (line.from, line.to, line.statement.outcome) == (from, to, outcome)
+    and line.accounts_for(before, self)
+}
 
 pub fn Ledger.record(edit self, observation: Observation) {
   claim @seen == old @seen + [observation] and @terms == old @terms
+  claim @follows(old self, observation)
+  claim if (old self).has_a_line_for_each_loss() { @has_a_line_for_each_loss() }
 
   :poured(from, to, outcome) = observation else return @narrow(observation)
   statement = @contents.statement(from, to, outcome)
@@ -62,6 +127,13 @@ pub fn Ledger.record(edit self, observation: Observation) {
 
 fn Ledger.narrow(edit self, observation: Observation) {
   claim @seen == old @seen + [observation] and @terms == old @terms
+  claim @lines == old @lines
+  claim if observation is :poured(from, to, outcome) {
+    statement = (old @contents).statement(from, to, outcome)
+    @possible == (old @possible).filter(sizes => statement.holds_for(sizes))
+  } else {
+    @possible == old @possible
+  }
 
   spec seen = @seen + [observation]
   proof one_more(@seen, observation)
@@ -93,13 +165,30 @@ pub fn Ledger.can_be(self, jar: Jar, size: Liters) -> Bool {
     sizes[jar] == size and @terms.allows(sizes) and explains(sizes, @seen)
   }
 
+  claim result == @leaves_open(Guess { jar, size })
+
   @possible.any(sizes => sizes[jar] == size)
 }
 
 fn Ledger.open_guesses(self) -> List<Guess> {
+  claim every guess: Guess {
+    result.has(guess) == (1 <= guess.jar < @terms.jar_count and @leaves_open(guess))
+  }
+
   var guesses = List<Guess>()
   for jar in 1..@terms.jar_count {
-    for size in @terms.choices(jar) {
+    invariant every guess: Guess {
+      guesses.has(guess) == (1 <= guess.jar < jar and @leaves_open(guess))
+    }
+
+    choices = @terms.choices(jar)
+    for at, size in choices {
+      invariant every guess: Guess {
+        guesses.has(guess)
+          == (@leaves_open(guess)
+            and (1 <= guess.jar < jar or (guess.jar == jar and choices[..at].has(guess.size))))
+      }
+
       if @can_be(jar, size) { guesses.push(Guess { jar, size }) }
     }
   }
@@ -113,11 +202,22 @@ pub fn Ledger.proven_size(self, jar: Jar) -> Liters? {
     every sizes in @possible { sizes[jar] == size }
   }
 
+  claim if result is none {
+    every sizes in @possible {
+      any other in @possible { other[jar] != sizes[jar] }
+    }
+  }
+
   size = (try @possible.first())[jar]
   if @possible.all(sizes => sizes[jar] == size) { size } else { none }
 }
 
 // The number, from 1, of the line that ruled this size out.
 pub fn Ledger.line_against(self, guess: Guess) -> Int? {
+  claim match result {
+    some(number) => 1 <= number <= @lines.size and @lines[number - 1].struck.has(guess)
+    none => every line in @lines { not line.struck.has(guess) }
+  }
+
   (try @lines.find_where(line => line.struck.has(guess))) + 1
 }

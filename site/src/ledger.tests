@@ -2,6 +2,7 @@ import ./jars { Move }
 
 const two_jars = Terms { jar_count: 2, smallest: 3, largest: 9 }
 const three_jars = Terms { jar_count: 3, smallest: 3, largest: 7 }
+const four_jars = Terms { jar_count: 4, smallest: 3, largest: 7 }
 
 fn ledger_after(terms: Terms, sizes: Sizes, moves: [Move]) -> Ledger {
   var ledger = Ledger(terms), jars = Jars(sizes)
@@ -45,6 +46,19 @@ test "two jars that turn out equal are news, though no size is struck" {
   ledger = ledger_after(three_jars, [3, 5, 5, 0], [:fill(1), :pour(1, 2)])
   expect ledger.possible.size == 4
   expect ledger.lines[0].is_news and ledger.lines[0].struck.is_empty()
+}
+
+test "a pour between any two of four jars is written as a comparison of just those two" {
+  (from, to) = (each(0..4), each(0..4))
+  if from == to { return }
+  sizes: Sizes = each([3, 4, 5, 6], [3, 6, 5, 4], [3, 5, 5, 5])
+  [line] = ledger_after(four_jars, sizes, [:fill(from), :pour(from, to)]).lines
+    else panic("one pour makes one line")
+  expect (line.from, line.to) == (from, to)
+  for other in four_jars.every_set() {
+    is_alike = (other[from] - other[to]).clamp(-1, 1) == (sizes[from] - sizes[to]).clamp(-1, 1)
+    expect line.statement.is_true_of(other) == is_alike
+  }
 }
 
 type Unknown = Int where 4 <= it <= 7
