@@ -1,5 +1,5 @@
 import test_tabs { css, open_tab }
-import ./helpers { make, proof_of_five, travel_to }
+import ./helpers { holdings, make, proof_of_five, travel_to }
 
 with test_tabs
 
@@ -55,4 +55,18 @@ test "a pour may rule out only combinations, or say nothing about any unknown ja
   expect tab.texts(css(".event"))[2] == "Blue into Amber: both at once"
   expect tab.texts(css(".lesson"))[0] == "Rules out some combinations"
   expect tab.texts(css(".standing")) == ["39 possibilities left"] and tab.count(css(".struck")) == 0
+}
+
+test "the fourth jar is written up, struck and kept secret like the others" {
+  tab = open_tab("/")
+  travel_to(tab, "Great Mirage")
+  make(tab, "+A AD +A AD")
+  expect tab.texts(css(".event")) == ["Amber into Damson: ran dry", "Amber into Damson: ran dry"]
+  expect tab.texts(css(".statement")) == ["D > 12", "D > 6"]
+  expect tab.texts(css(".lesson")) == ["Rules out 7–12 for Damson", "Nothing new"]
+  expect tab.texts(css(".damson .struck")) == ["7", "8", "9", "10", "11", "12"]
+  expect tab.count(css(".struck")) == 6 and tab.count(css(".chalked, .gauge span")) == 0
+  expect tab.texts(css(".pot text")).sorted() == ["6", "B", "C", "D"]
+  make(tab, "+D")
+  expect holdings(tab) == ["0 liters", "0 liters", "0 liters", "D liters"]
 }

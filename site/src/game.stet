@@ -38,6 +38,7 @@ pub type Game {
   // The ledger never rules out the truth.
   claim @ledger.possible.has(@deal.sizes)
   claim @jars == replay(@deal.sizes, @ledger.seen)
+  claim @ledger.terms == @deal.terms and @ledger.has_a_line_for_each_loss()
   // A size is chalked only when the pours leave no other.
   claim every jar in 0..max_jars {
     if @is_chalked[jar] {
@@ -59,10 +60,21 @@ pub fn Game.jar_count(self) -> Int { @deal.terms.jar_count }
 pub fn Game.rations(self) -> List<Liters> { @deal.rations() }
 
 pub fn Game.chalked_size(self, jar: Jar) -> Liters? {
+  claim (result is not none) == @is_chalked[jar]
+
+  // No size is given away before the pours have proved it.
+  claim if result is some(size) {
+    @ledger.proves(Guess { jar, size }) and size == @jars.sizes[jar]
+  }
+
   if @is_chalked[jar] { @deal.sizes[jar] } else { none }
 }
 
 pub fn Game.chalk_marks(self) -> List<Guess> {
+  claim every mark: Guess {
+    result.has(mark) == (mark.jar < @jar_count() and @chalked_size(mark.jar) == mark.size)
+  }
+
   var marks = List<Guess>()
   for jar in 0..@jar_count() {
     if @chalked_size(jar) is some(size) { marks.push(Guess { jar, size }) }
@@ -73,6 +85,11 @@ pub fn Game.chalk_marks(self) -> List<Guess> {
 
 // The jars as they stand, once nothing about them is a secret.
 pub fn Game.known_jars(self) -> Jars? {
+  claim (result is none) == any jar in 0..max_jars { @chalked_size(jar) is none }
+  claim if result is some(jars) {
+    jars == @jars and every sizes in @ledger.possible { sizes == jars.sizes }
+  }
+
   if @is_chalked.has(false) { none } else { @jars }
 }
 
@@ -173,6 +190,26 @@ pub fn Game.is_struck(self, guess: Guess) -> Bool {
     }
   }
 
+  // By day, every size that contradicts the pours is struck. By night, one is only struck once the
+  // player has tried it, or has chalked its jar.
+  spec is_contradicted = every sizes: Sizes {
+    if sizes[guess.jar] == guess.size and @deal.terms.allows(sizes) {
+      not explains(sizes, @ledger.seen)
+    }
+  }
+
+  claim match @light {
+    :day => result == is_contradicted
+    :night => result
+      == (is_contradicted and (@wrong_guesses.has(guess) or @chalked_size(guess.jar) is not none))
+  }
+
   is_shown = @light == :day or @is_chalked[guess.jar] or @wrong_guesses.has(guess)
   is_shown and not @ledger.can_be(guess.jar, guess.size)
+}
+
+// The page can always say which pour struck a size.
+pub proof fn a_struck_size_has_its_line(game: Game, guess: Guess) {
+  require game.ledger.terms.choices(guess.jar).has(guess.size) and game.is_struck(guess)
+  claim game.ledger.line_against(guess) is not none
 }

@@ -80,6 +80,11 @@ pub spec fn Ledger.leaves_open(self, guess: Guess) -> Bool {
   any sizes in @possible { sizes[guess.jar] == guess.size }
 }
 
+// Whether the pours leave no other size for this jar.
+pub spec fn Ledger.proves(self, guess: Guess) -> Bool {
+  every sizes in @possible { sizes[guess.jar] == guess.size }
+}
+
 // Whether each size that's been ruled out was struck by some line, which the page can then name.
 pub spec fn Ledger.has_a_line_for_each_loss(self) -> Bool {
   every guess: Guess {
