@@ -13,6 +13,7 @@ pub type CamelCount = Int where 1 <= it <= max_camels
 
 pub type Deal { pub readonly terms: Terms, pub readonly sizes: Sizes, recipes: List<Recipe> }
   claim @terms.allows(@sizes)
+  claim @recipes.size <= max_camels
   claim every recipe in @recipes { recipe.liters > 0 and recipe.works_from(Jars(@sizes)) }
 
 // The same seed always gives the same deal.

@@ -45,15 +45,24 @@ pub type Game {
       every sizes in @ledger.possible { sizes[jar] == @deal.sizes[jar] }
     }
   }
+  // By day it's chalked as soon as they do. By night too, for a size that was never a secret.
+  claim every jar in 0..max_jars {
+    is_proven = @ledger.proves(Guess { jar, size: @deal.sizes[jar] })
+    if (@light == :day and is_proven) or jar == 0 or jar >= @deal.terms.jar_count {
+      @is_chalked[jar]
+    }
+  }
   // A camel has had its exact ration, or nothing.
   claim every camel in 0..max_camels {
     @drunk[camel] == 0 or @deal.rations().get(camel) == @drunk[camel]
   }
 
 pub fn Game.new(deal: Deal, light: Light) -> Game {
-  var game = Game { deal, jars: Jars(deal.sizes), light, ledger: Ledger(deal.terms) }
-  game.chalk_what_is_proven()
-  game
+  claim result.deal == deal and result.light == light and result.ledger.seen.is_empty()
+  claim result.moves == 0 and result.drunk.sum() == 0 and result.wrong_guesses.is_empty()
+
+  ledger = Ledger(deal.terms)
+  Game { deal, jars: Jars(deal.sizes), is_chalked: proven_jars(ledger), light, ledger }
 }
 
 pub fn Game.jar_count(self) -> Int { @deal.terms.jar_count }
@@ -97,12 +106,74 @@ pub fn Game.is_empty(self, jar: Jar) -> Bool { @jars.is_empty(jar) }
 pub fn Game.is_full(self, jar: Jar) -> Bool { @jars.is_full(jar) }
 
 pub fn Game.is_thirsty(self, camel: Camel) -> Bool {
+  claim result == (@deal.rations().get(camel) is some(ration) and @drunk[camel] != ration)
+
   camel < @rations().size and @drunk[camel] == 0
 }
 
-pub fn Game.is_won(self) -> Bool { @drunk.count(liters => liters > 0) == @rations().size }
+pub fn Game.is_won(self) -> Bool {
+  claim result == every camel, ration in @deal.rations() { @drunk[camel] == ration }
 
+  @drunk.count(liters => liters > 0) == @rations().size
+}
+
+// What the rules say should come of an act.
+spec fn Game.ruling(self, act: Act) -> Report {
+  match act {
+    :move(move) if @jars.after(move) == @jars => :pointless(move)
+    :move(move) => :moved(observe(@jars, move))
+    :offer(_, camel) if camel >= @deal.rations().size or @drunk[camel] > 0 => :not_thirsty(camel)
+    :offer(_, _) if @is_chalked != [true; max_jars] => :too_soon
+    :offer(jar, camel) if @jars.water[jar] == @deal.rations()[camel] => :drank(jar, camel)
+    :offer(jar, camel) => :spat(jar, camel)
+    :chalk(guess) if @ledger.proves(guess) => :chalked(guess)
+    :chalk(guess) if @ledger.leaves_open(guess) => :unproven(guess)
+    :chalk(guess) => :contradicted(guess)
+    :ask => :asked
+  }
+}
+
+// This is the only way in which the page can change a game, so its claims cover every field.
 pub fn Game.play(edit self, act: Act) -> Report {
+  claim result == (old self).ruling(act)
+  claim @deal == old @deal and @light == old @light
+
+  // Water comes only from the well, and goes only to the palm or into a camel.
+  claim act is :move(:fill(_) | :empty(_))
+    or @jars.water.sum() + @drunk.sum() == old @jars.water.sum() + old @drunk.sum()
+
+  // The jars do what's reported, and the ledger records just that.
+  claim match result {
+    :moved(seen) => @jars == (old @jars).after(seen.move()) and @ledger.follows(old @ledger, seen)
+    :drank(jar, _) =>
+      @jars == (old @jars).after(:empty(jar)) and @ledger.follows(old @ledger, :emptied(jar))
+    else => @jars == old @jars and @ledger == old @ledger
+  }
+
+  claim every camel, liters in @drunk {
+    liters
+      == if result is :drank(jar, served) and served == camel {
+        old @jars.water[jar]
+      } else {
+        old @drunk[camel]
+      }
+  }
+
+  // Chalk stays on, and by night only the player adds to it.
+  claim every jar, was_chalked in old @is_chalked {
+    is_due = was_chalked or (result is :chalked(guess) and guess.jar == jar)
+    if is_due or @light == :night { @is_chalked[jar] == is_due }
+  }
+
+  claim if result is :contradicted(guess) {
+    @wrong_guesses == old @wrong_guesses + [guess]
+  } else {
+    @wrong_guesses == old @wrong_guesses
+  }
+
+  claim @moves - old @moves
+    == if result is :pointless(_) | :too_soon | :not_thirsty(_) | :chalked(_) { 0 } else { 1 }
+
   report = match act {
     :move(move) => @move_water(move)
     :offer(jar, camel) => @offer(jar, camel)
@@ -115,6 +186,8 @@ pub fn Game.play(edit self, act: Act) -> Report {
 }
 
 pub fn Game.after(take self, acts: [Act]) -> Game {
+  claim result.deal == old @deal and result.light == old @light
+
   for act in acts { _ = @play(act) }
   self
 }
@@ -130,12 +203,20 @@ fn Game.move_water(edit self, move: Move) -> Report {
   claim @deal == old @deal and @drunk == old @drunk and @jars == (old @jars).after(move)
   claim @ledger.seen == old @ledger.seen
     or @ledger.seen == old @ledger.seen + [observe(old @jars, move)]
+  claim every jar in 0..max_jars {
+    if old @is_chalked[jar] { @is_chalked[jar] }
+  }
 
   if not @jars.is_changed_by(move) { return :pointless(move) }
   observation = observe(@jars, move)
   @jars = @jars.after(move)
   @ledger.record(observation)
-  if @light == :day { @chalk_what_is_proven() }
+  prove @ledger.possible.has(@deal.sizes)
+  prove every jar in 0..max_jars {
+    if @is_chalked[jar] { @ledger.proves(Guess { jar, size: @deal.sizes[jar] }) }
+  }
+
+  if @light == :day { @is_chalked = proven_jars(@ledger) }
   :moved(observation)
 }
 
@@ -144,7 +225,7 @@ fn Game.offer(edit self, jar: Jar, camel: Camel) -> Report {
   spec is_deduced = every each in 0..max_jars { old @is_chalked[each] }
   claim (result is :drank(_, _)) == (is_exact and is_deduced and old @drunk[camel] == 0)
   claim if result is :drank(_, _) {
-    @drunk[camel] == old @jars.water[jar] and @jars.is_empty(jar)
+    @drunk[camel] == old @jars.water[jar] and @jars == (old @jars).after(:empty(jar))
   } else {
     identical(self, old self)
   }
@@ -173,12 +254,16 @@ fn Game.chalk(edit self, guess: Guess) -> Report {
   :contradicted(guess)
 }
 
-fn Game.chalk_what_is_proven(edit self) {
-  claim identical(self, Game { ..old self, is_chalked: @is_chalked })
-
-  for jar in 0..max_jars {
-    if @ledger.proven_size(jar) is not none { @is_chalked[jar] = true }
+fn proven_jars(ledger: Ledger) -> [Bool; max_jars] {
+  claim every sizes in ledger.possible {
+    every jar in 0..max_jars {
+      result[jar] == ledger.proves(Guess { jar, size: sizes[jar] })
+    }
   }
+
+  var is_proven = [false; max_jars]
+  for jar in 0..max_jars { is_proven[jar] = ledger.proven_size(jar) is not none }
+  is_proven
 }
 
 // Whether the page shows this size crossed out.

@@ -120,6 +120,7 @@ pub spec fn Ledger.follows(self, before: Ledger, observation: Observation) -> Bo
 pub fn Ledger.record(edit self, observation: Observation) {
   claim @seen == old @seen + [observation] and @terms == old @terms
   claim @follows(old self, observation)
+  claim every sizes in @possible { old @possible.has(sizes) }
   claim if (old self).has_a_line_for_each_loss() { @has_a_line_for_each_loss() }
 
   :poured(from, to, outcome) = observation else return @narrow(observation)
