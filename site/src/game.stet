@@ -65,6 +65,20 @@ pub fn Game.new(deal: Deal, light: Light) -> Game {
   Game { deal, jars: Jars(deal.sizes), is_chalked: proven_jars(ledger), light, ledger }
 }
 
+// Only claims can call these, so they tell the page nothing.
+pub spec fn Game.real_jars(self) -> Jars { @jars }
+
+// Whether the two games differ in nothing but their jars' real sizes and contents.
+pub spec fn Game.is_twin_of(self, other: Game) -> Bool {
+  @ledger == other.ledger
+    and @light == other.light
+    and @moves == other.moves
+    and @is_chalked == other.is_chalked
+    and @wrong_guesses == other.wrong_guesses
+    and @deal.rations() == other.deal.rations()
+    and @drunk == other.drunk
+}
+
 pub fn Game.jar_count(self) -> Int { @deal.terms.jar_count }
 pub fn Game.rations(self) -> List<Liters> { @deal.rations() }
 
@@ -118,7 +132,7 @@ pub fn Game.is_won(self) -> Bool {
 }
 
 // What the rules say should come of an act.
-spec fn Game.ruling(self, act: Act) -> Report {
+pub spec fn Game.ruling(self, act: Act) -> Report {
   match act {
     :move(move) if @jars.after(move) == @jars => :pointless(move)
     :move(move) => :moved(observe(@jars, move))
