@@ -11,7 +11,11 @@ const redraws = 40
 pub const max_camels = 3
 pub type CamelCount = Int where 1 <= it <= max_camels
 
-pub type Deal { pub readonly terms: Terms, pub readonly sizes: Sizes, recipes: List<Recipe> }
+pub type Deal {
+  pub readonly terms: Terms,
+  pub readonly sizes: Sizes,
+  pub readonly recipes: List<Recipe>,
+}
   claim @terms.allows(@sizes)
   claim @recipes.size <= max_camels
   claim every recipe in @recipes { recipe.liters > 0 and recipe.works_from(Jars(@sizes)) }

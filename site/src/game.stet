@@ -66,6 +66,7 @@ pub fn Game.new(deal: Deal, light: Light) -> Game {
 }
 
 // Only claims can call these, so they tell the page nothing.
+pub spec fn Game.real_deal(self) -> Deal { @deal }
 pub spec fn Game.real_jars(self) -> Jars { @jars }
 
 // Whether the two games differ in nothing but their jars' real sizes and contents.

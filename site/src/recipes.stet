@@ -5,7 +5,7 @@ pub data Recipe { liters: Liters, moves: List<Move> }
 
 pub fn Recipe.works_from(self, start: Jars) -> Bool { follow(start, @moves).water.has(@liters) }
 
-fn follow(jars: Jars, moves: [Move]) -> Jars {
+pub fn follow(jars: Jars, moves: [Move]) -> Jars {
   first = moves.first() else return jars
   follow(jars.after(first), moves[1..])
 }
