@@ -23,6 +23,13 @@ pub fn advice(game: Game) -> Act? {
   :move(try toward_a_telling_pour(imagine(game.ledger)))
 }
 
+// She never has the player chalk a size that would be refused, or offer a wrong ration.
+pub proof fn advice_is_accepted(game: Game) {
+  claim if advice(game) returns some(act) and act is not :move(_) {
+    game.ruling(act) is :chalked(_) | :drank(_, _)
+  }
+}
+
 // The number of moves in which the guide finishes the game.
 pub fn par(take game: Game) -> Int {
   while advice(game) is some(act) { _ = game.play(act) }

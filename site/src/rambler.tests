@@ -13,7 +13,10 @@ pub fn random_act(game: Game, edit rng: Rng) -> Act {
     0..=2 => :move(:fill(jar))
     3..=4 => :move(:empty(jar))
     5 => :offer(jar, rng.below(game.rations().size))
-    6 => :chalk(Guess { jar, size: rng.between(game.ledger.terms.least(jar), game.ledger.terms.most(jar)) })
+    6 => :chalk(Guess {
+      jar,
+      size: rng.between(game.ledger.terms.least(jar), game.ledger.terms.most(jar)),
+    })
     7 => :ask
     else => :move(:pour(jar, (jar + rng.between(1, game.jar_count() - 1)) % game.jar_count()))
   }
