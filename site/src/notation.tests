@@ -1,4 +1,5 @@
 import ./jars { Sizes }
+import ./reader { read_sum, reads_true }
 
 test "a known size is written as a number" {
   amount = Amount { times: [-2, 1, -1, 0] }
@@ -20,28 +21,6 @@ expect written([0, 0, 0, 0], :both) is none
 expect runs_text([4, 5, 6, 9, 11, 12]) == "4–6, 9, 11–12"
 expect runs_text([]) == ""
 
-// Works out a written statement as a reader would.
-fn reads_true(text: Str, sizes: Sizes) -> Bool {
-  var sides = [0, 0], relation = ""
-  for word in text.split(' ') {
-    if word is "<" | "=" | ">" {
-      relation = word
-    } else if word != "+" {
-      sides[if relation.is_empty() { 0 } else { 1 }] += read_term(word, sizes)
-    }
-  }
-
-  relation == if sides[0] < sides[1] { "<" } else if sides[0] > sides[1] { ">" } else { "=" }
-}
-
-fn read_term(word: Str, sizes: Sizes) -> Int {
-  for at, letter in ["B", "C", "D"] {
-    if word.strip_suffix(letter) is some(count) { return (count.to_int() else 1) * sizes[at + 1] }
-  }
-
-  word.to_int() else panic("not a term")
-}
-
 type Few = Int where -4 <= it <= 4
 
 test "a statement reads as true for just the sizes that it allows" (
@@ -54,6 +33,22 @@ test "a statement reads as true for just the sizes that it allows" (
     outcome,
   }
 
-  text = statement_text(statement, sizes[0]) else return
+  shown = statement_text(statement, sizes[0])
+  expect (shown is none) == times[1..].all(count => count == 0)
+  text = shown else return
   expect reads_true(text, sizes) == statement.is_true_of(sizes)
+}
+
+test "an amount reads as its liters, with a letter for just the sizes that aren't known" (
+  times: [Few; 4],
+  sizes: Sizes,
+  is_known: [Bool; 4],
+) {
+  amount = Amount { times: [times[0], times[1], times[2], times[3]] }
+  known = List.filled_by(4, jar => if jar == 0 or is_known[jar] { some(sizes[jar]) } else { none })
+  text = amount_text(amount, known)
+  expect read_sum(text, sizes) == amount.liters(sizes)
+  for jar, letter in ["A", "B", "C", "D"] {
+    expect text.contains(letter) == (known[jar] is none and times[jar] != 0)
+  }
 }
