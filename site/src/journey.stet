@@ -20,10 +20,18 @@ pub fn Journey.record(edit self, well: Well, latest: Visit) {
   // Stars that have been earned are never lost.
   claim every other: Well { @visit(other).stars >= old @visit(other).stars }
 
+  // The well gets the new game and the better of its stars, and no other well changes.
+  claim @visit(well) == Visit { ..latest, stars: max(latest.stars, old @visit(well).stars) }
+  claim every other: Well { other == well or @visit(other) == old @visit(other) }
+  claim @at == old @at
+
   @visits[well] = Visit { ..latest, stars: max(latest.stars, @visit(well).stars) }
 }
 
 pub fn stars_for(moves: Int, par: Int) -> Stars {
+  claim result >= 1 and (result == 3) == (moves <= par)
+  claim if par >= 0 { (result >= 2) == (2 * moves <= 3 * par) }
+
   if moves <= par { 3 } else if moves <= par + par / 2 { 2 } else { 1 }
 }
 

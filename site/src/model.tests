@@ -56,7 +56,9 @@ pub fn Model.new(well: Well, real_sizes: Sizes, wanted: List<Int>) -> Model {
   Model { well, real: World { sizes: real_sizes }, worlds, wanted }
 }
 
-pub fn sizes_of(jar: Int, worlds: [World]) -> Set<Int> { Set.of(worlds.map(world => Int(world.sizes[jar]))) }
+pub fn sizes_of(jar: Int, worlds: [World]) -> Set<Int> {
+  Set.of(worlds.map(world => Int(world.sizes[jar])))
+}
 
 pub fn Model.is_chalked(self, jar: Int) -> Bool {
   if @well.light == :day { sizes_of(jar, @worlds).size == 1 } else { @named_jars.has(jar) }

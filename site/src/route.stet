@@ -27,6 +27,8 @@ pub fn Well.deal(self, seed: Int) -> Game { Game(@draw(seed), @light) }
 // The first seed from `start` on that deals other jars than `present` does. The early wells have
 // so few sets of jars that a seed taken at random would often repeat them.
 pub fn Well.seed_for_new_jars(self, present: Int, start: Int) -> Int {
+  claim @draw(result).sizes != @draw(present).sizes
+
   sizes = @draw(present).sizes
   var seed = start
   while @draw(seed).sizes == sizes { seed += 1 }
