@@ -1,5 +1,8 @@
 import test_tabs { BrowserTab, css, open_tab }
-import ./helpers { holdings }
+import ./game { Act }
+import ./guide
+import ./helpers { holdings, message, travel_to }
+import ./route { Well }
 
 with test_tabs
 
@@ -13,6 +16,36 @@ test "a game can be won from the keyboard, after which the keys do nothing" {
   expect tab.texts(css(".award")) == ["★★★"]
   press_each(tab, "af h a")
   expect tab.texts(css(".tally")) == ["9 moves"] and tab.count(css(".held")) == 0
+}
+
+const jar_keys: List<Text> = ["a", "b", "c", "d"]
+
+fn keys_for(act: Act) -> Text {
+  match act {
+    :move(:fill(jar)) => "{jar_keys[jar]}f"
+    :move(:empty(jar)) => "{jar_keys[jar]}e"
+    :move(:pour(from, to)) => "{jar_keys[from]}{jar_keys[to]}"
+    :offer(jar, camel) => "{jar_keys[jar]}{camel + 1}"
+    else => panic("by day the guide needs no other act")
+  }
+}
+
+test "the keys reach all four jars and all three camels" {
+  set_time_limit(120s)
+  tab = open_tab("/")
+  travel_to(tab, "Great Mirage")
+  var game = Well.mirage.deal(Well.mirage.first_seed), drinks = List<Text>()
+  while guide.advice(game) is some(act) {
+    press_each(tab, keys_for(act))
+    if game.play(act) is :drank(_, _) { drinks.push(message(tab)) }
+  }
+
+  expect drinks.sorted() == [
+    "Idris drank exactly 16 liters.",
+    "Noor drank exactly 8 liters.",
+    "Zahra drank exactly 12 liters.",
+  ]
+  expect tab.texts(css(".award")) == ["★★★"]
 }
 
 test "a jar that wasn't dealt has no key" {

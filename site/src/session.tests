@@ -1,3 +1,4 @@
+import json
 import test_tabs { css, open_tab }
 import ./helpers { holdings, make, win_first_well }
 
@@ -40,6 +41,40 @@ test "two tabs play one game" {
   make(second, "BA")
   make(first, "-A")
   expect holdings(first) == ["0 liters", "B − 3 liters"] and holdings(second) == holdings(first)
+}
+
+test "a refused guess isn't explained once another tab has wiped the pour that refuted it" {
+  (first, second) = (open_tab("/"), open_tab("/"))
+  helpers.travel_to(first, "Moon Pool")
+  make(first, "+A AB +A AB")
+  first.double_click("Blue 4")
+  first.click("Chalk 4 on Blue")
+  expect helpers.message(first) == "Blue can't take 4. Pour 2 ruled that out."
+  first.click("Blue 4, ruled out")
+  second.click("Start over")
+  second.click("Wipe it")
+  expect helpers.message(first).starts_with("Amber takes 3 liters.")
+  expect first.count(css(".struck")) == 0 and first.count(css(".size")) == 9
+}
+
+test "a save whose acts name jars and camels that weren't dealt still opens" {
+  tab = open_tab("/")
+  acts: List<Act> = [
+    :move(:fill(1)),
+    :move(:pour(1, 3)),
+    :move(:pour(1, 1)),
+    :move(:fill(2)),
+    :offer(3, 2),
+    :chalk(Guess { jar: 3, size: 20 }),
+    :chalk(Guess { jar: 1, size: 5 }),
+  ]
+  journey = Journey {
+    visits: Map.of([Well.gate], gate => (gate, Visit { seed: gate.first_seed, acts })),
+  }
+
+  tab.store(:local, "journey", json.encode(journey))
+  tab.reload()
+  expect holdings(tab) == ["0 liters", "B liters"] and tab.count(css(".statement, .chalked")) == 0
 }
 
 test "the game goes on when nothing can be saved" {
