@@ -183,10 +183,6 @@ fn Ledger.open_guesses(self) -> List<Guess> {
 
   var guesses = List<Guess>()
   for jar in 1..@terms.jar_count {
-    invariant every guess: Guess {
-      guesses.has(guess) == (1 <= guess.jar < jar and @leaves_open(guess))
-    }
-
     choices = @terms.choices(jar)
     for at, size in choices {
       invariant every guess: Guess {

@@ -18,14 +18,12 @@ pub fn win(edit game: Game, deal: Deal) {
   claim never panics except [Game.play, Amount.plus, Amount.minus, Amount.liters]
 
   for jar in 1..game.jar_count() {
-    invariant game.real_deal() == deal
     invariant every done in 0..jar { game.chalked_size(done) is not none }
 
     deduce(edit game, jar)
   }
 
   for camel, recipe in deal.recipes {
-    invariant game.real_deal() == deal and game.known_jars() is not none
     invariant every done in 0..camel { not game.is_thirsty(done) }
 
     serve(edit game, camel, recipe)
@@ -48,7 +46,6 @@ fn deduce(edit game: Game, jar: Jar) {
   make(edit game, :empty(jar))
   spec var jarfuls = 0
   loop {
-    invariant game.real_deal() == old game.real_deal() and jarfuls >= 0
     invariant every each in 0..max_jars {
       if old game.chalked_size(each) is not none { game.chalked_size(each) is not none }
     }
