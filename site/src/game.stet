@@ -117,8 +117,17 @@ pub fn Game.known_jars(self) -> Jars? {
   if @is_chalked.has(false) { none } else { @jars }
 }
 
-pub fn Game.is_empty(self, jar: Jar) -> Bool { @jars.is_empty(jar) }
-pub fn Game.is_full(self, jar: Jar) -> Bool { @jars.is_full(jar) }
+pub fn Game.is_empty(self, jar: Jar) -> Bool {
+  claim result == (@jars.water[jar] == 0)
+
+  @jars.is_empty(jar)
+}
+
+pub fn Game.is_full(self, jar: Jar) -> Bool {
+  claim result == (@jars.water[jar] == @deal.sizes[jar])
+
+  @jars.is_full(jar)
+}
 
 pub fn Game.is_thirsty(self, camel: Camel) -> Bool {
   claim result == (@deal.rations().get(camel) is some(ration) and @drunk[camel] != ration)
