@@ -74,10 +74,11 @@ fn deduce(edit game: Game, jar: Jar) {
 
     make(edit game, move)
     proof keeps_draining(before, game, jar, jarfuls, move)
-    spec jarfuls += if move is :fill(_) { 1 } else { 0 }
+    spec jarfuls += jarfuls_in(move)
   }
 }
 
+// Whether the water in this jar and the smallest is off by just what that many jarfuls would be.
 spec fn differ_by(real: Jars, other: Jars, jar: Jar, jarfuls: Int) -> Bool {
   other.water[0] + other.water[jar] - real.water[0] - real.water[jar]
     == jarfuls * (other.sizes[jar] - real.sizes[jar])
@@ -94,21 +95,25 @@ proof fn doubt_cannot_last(game: Game, jar: Jar, jarfuls: Int) {
   claim jarfuls <= 2 * max_liters
 }
 
+// Whether the move passes water on, adds one whole jarful, or pours away one whole smallest jar.
+spec fn is_draining(jars: Jars, jar: Jar, move: Move) -> Bool {
+  move == :pour(jar, 0)
+    or (move == :fill(jar) and jars.is_empty(jar))
+    or (move == :empty(0) and jars.is_full(0))
+}
+
+spec fn jarfuls_in(move: Move) -> Int {
+  if move is :fill(_) { 1 } else { 0 }
+}
+
 proof fn keeps_draining(before: Game, game: Game, jar: Jar, jarfuls: Int, move: Move) {
-  require jar != 0 and has_drained(before, jar, jarfuls) and is_after(game, before, move)
-  require move == :pour(jar, 0)
-    or (move == :fill(jar) and before.is_empty(jar))
-    or (move == :empty(0) and before.is_full(0))
-  claim has_drained(game, jar, jarfuls + if move is :fill(_) { 1 } else { 0 })
+  require jar != 0 and has_drained(before, jar, jarfuls)
+  require is_draining(before.real_jars(), jar, move) and is_after(game, before, move)
+  claim has_drained(game, jar, jarfuls + jarfuls_in(move))
 
   spec real = before.real_jars()
   prove every sizes in game.ledger.possible {
-    differ_by(
-      game.real_jars(),
-      replay(sizes, game.ledger.seen),
-      jar,
-      jarfuls + if move is :fill(_) { 1 } else { 0 },
-    )
+    differ_by(game.real_jars(), replay(sizes, game.ledger.seen), jar, jarfuls + jarfuls_in(move))
   } by {
     levels_are_no_secret(before.ledger, real.sizes, sizes)
     gap_grows(real, replay(sizes, before.ledger.seen), jar, jarfuls, move)
@@ -116,19 +121,9 @@ proof fn keeps_draining(before: Game, game: Game, jar: Jar, jarfuls: Int, move: 
 }
 
 proof fn gap_grows(real: Jars, other: Jars, jar: Jar, jarfuls: Int, move: Move) {
-  require jar != 0
-    and look_alike(real, other)
-    and real.sizes[0] == other.sizes[0]
-    and differ_by(real, other, jar, jarfuls)
-  require move == :pour(jar, 0)
-    or (move == :fill(jar) and real.is_empty(jar))
-    or (move == :empty(0) and real.is_full(0))
-  claim differ_by(
-    real.after(move),
-    other.after(move),
-    jar,
-    jarfuls + if move is :fill(_) { 1 } else { 0 },
-  )
+  require jar != 0 and look_alike(real, other) and real.sizes[0] == other.sizes[0]
+  require differ_by(real, other, jar, jarfuls) and is_draining(real, jar, move)
+  claim differ_by(real.after(move), other.after(move), jar, jarfuls + jarfuls_in(move))
 }
 
 fn serve(edit game: Game, camel: Camel, recipe: Recipe) {
