@@ -15,38 +15,56 @@ Drag a jar, or press it and then press where it should go: the well to fill it, 
 
 - **There are eight wells,** with two to four jars, to play in any order. By day the ledger strikes sizes out for you. At the three that are reached by night, you get the statements and a pencil, and name each size yourself.
 - **Par** is the number of moves that the guide takes, going only by the ledger. She isn't perfect, so she can be beaten. Par earns three stars, up to half as many moves again earns two, and any other win earns one.
-- **A move** is a fill, an emptying, a pour, a drink, a wrong ration, a hint or a refused chalk mark. Trying a pour that would shift no water is free.
+- **A move** is a fill, an emptying, a pour, a drink, a wrong ration, a hint or a refused chalk mark. Trying a move that would shift no water is free, and so is hearing a hint again.
 - **Start over** keeps the jars, and **New jars** deals others. There's no undo, since a pour can't be unseen. The browser saves each well's game and its best stars.
 
 The brief left these open. A tie is reported as one, and two unknown jars may be the same size. No camel drinks until every jar is chalked. A guess that's right but unproven is refused. The ledger draws no conclusion from a camel's ration, though you may.
 
 ## The rules that it keeps
 
-Sizes and amounts are whole numbers, by their types. These are **proved**, for every call that returns:
+Sizes and amounts are whole numbers, by their types. These are **proved**:
 
 | Rule | File in site/src |
 |-|-|
-| A pour never creates or loses water, and no jar holds more than its size. A pour's outcome says truly which jar ended up empty or full. | jars.stet |
-| A statement is true of exactly those sizes whose pour would have ended the same way. | algebra.stet |
+| A pour never creates or loses water, and no jar holds more than its size. A pour's outcome says truly which jar ended up empty or full. Filling and emptying do just that, and no move touches a jar that it doesn't name. | jars.stet |
+| The sum that's kept for a jar's water is right for every set of sizes that's still possible. | algebra.stet, ledger.stet |
 | Within the range that you're told at the start, the ledger rules out a size when it contradicts the observed pours, and only then. | ledger.stet |
-| Every ration that's asked for can be measured with the jars dealt, whatever is in them now. | deal.stet |
-| The real size is never ruled out, and a size is chalked only when the pours leave no other. | game.stet |
-| A thirsty camel drinks just when every size is chalked and the jar has its exact ration. | game.stet |
-| Recording a visit never lowers any well's stars. | journey.stet |
+| Each pour adds one line, which names its jars and its outcome, and never changes. Of the sets of sizes that were still possible, its statement is true of exactly those whose pour would have ended the same way. It lists just the sizes that it ruled out, and is news just when it ruled out some set. | ledger.stet |
+| Whatever you do, water comes only from the well, and goes only to the palm or a camel. A drink empties its own jar and no other. The ledger records just the moves that shifted water. | game.stet |
+| A thirsty camel drinks just when every size is chalked and the jar has its exact ration. The game is won just when every camel has had its ration. | game.stet |
+| The game gives out a size only when the pours leave no other. By day it's chalked at once. By night it's chalked when you name it, and it stays chalked. | game.stet |
+| The real size is never struck. By day, every size that contradicts the pours is struck. By night, such a size is struck just when you've been told that it's wrong, or have chalked its jar. Each struck size has a line that ruled it out. | game.stet |
+| Each act costs one move or none, as listed above. | game.stet |
+| From any position, every size can still be deduced, every ration measured and the game won. | plodder.stet, deal.stet |
+| If two games differ only in their real sizes, the same jars are empty and full, the same sizes are chalked and struck, and the guide gives the same hint. Only a pour that shifts water can get a different answer. | secrecy.stet |
+| The guide never advises a chalk mark or an offer that would be refused. | guide.stet |
+| A win earns the stars listed above for its moves and par. Recording a visit never lowers any well's stars, and changes no other well. | journey.stet |
+| The seed that's chosen for New jars deals other sizes. | route.stet |
+
+**Where the proofs stop:**
+
+- They're about calls that return. Only the proof that a game can be won also shows that its calls end, and that they don't panic, unless a 64-bit count overflows.
+- That proof follows a slow player of its own, and not the guide.
+- They stop at the values that the page is given. None is about what it draws, which act a gesture makes, or what it saves.
+- The rations and par are worked out from the real sizes, so they do tell you something about them. The proof of secrecy compares games that have the same rations, and leaves par out.
+- The search for rations isn't proved. Its recipes are **checked at each deal**, and one that didn't work would be dropped along with its camel. In the same way, New jars tries seeds until one deals other sizes.
 
 These are **only tested**:
 
-- A deal has its full number of camels, and the guide can deduce its sizes and win it. That's tried on a few seeds for each well.
-- Filling and emptying, the count of moves, par and the stars that a game earns.
-- How a statement is written out, and which pour is named as having struck a size.
-- Showing that a jar is empty or full gives no size away.
-- All that the page draws and says, dragging, the keys and saving.
+- The guide's hints lead to a win, in under 60 moves and with none that's pointless. With two jars, that's tried from every position of one deal for each set of jars that makes enough riddles. With three, it's tried from the start of such a deal for each set. At every well, it's also tried on generated seeds, after up to 120 random acts.
+- A deal has its full number of camels, each with its own ration, and each well's first seed deals what it always has.
+- Par, that a repeated hint is free, and that nothing can be played after a win.
+- How statements and amounts are written out. Generated ones are read back, and worked out as a reader would.
+- That a saved game is played again as it was, and that the page shows it truly. readback.tests compares the jars, the tags, the ledger, the rations and the count of moves with a plain model, after each act of one whole game at each well.
+- The page's sentences, dragging, the keys, saving and playing in two tabs, by examples.
 
 No test listens to the sounds or watches the animations.
 
 ## The code
 
-The files above have no vars or views, and nor do terms, recipes, guide, route, notation, narration, names, layout and trip. session.stet has the game that's being played, hand.stet has the jar that's picked up, and keys.stet has the shortcuts. The rest are views, most with a style sheet of the same name.
+The files in the table have no vars or views, and nor do terms, recipes, notation, narration, names, layout and trip. plodder.stet and secrecy.stet are there only for their proofs, and the page doesn't import them. session.stet has the game that's being played, hand.stet has the jar that's picked up, and keys.stet has the shortcuts. The rest are views, most with a style sheet of the same name.
+
+model.tests is the plain model, and `Game.ruling` restates the rules for the claims. Keep both apart from the code that they check.
 
 A game is saved as its seed and its acts. So a change to deal.stet or to a row of route.stet changes the jars in games that are already saved.
 
