@@ -43,6 +43,27 @@ test "two tabs play one game" {
   expect holdings(first) == ["0 liters", "B − 3 liters"] and holdings(second) == holdings(first)
 }
 
+test "a tab that slept through another's moves doesn't erase them" {
+  tab = open_tab("/")
+  other = open_tab("/", browser: "other")
+  make(other, "+B BA -A BA")
+  tab.store(:local, "journey", other.stored(:local, "journey") else "", is_heard: false)
+  make(tab, "+A")
+  tab.reload()
+  expect tab.texts(css(".statement")) == ["B < 6", "B > 3"]
+}
+
+test "agreeing to start over doesn't wipe the new jars that another tab has dealt since" {
+  (first, second) = (open_tab("/"), open_tab("/"))
+  make(first, "+B BA")
+  first.click("Start over")
+  second.click("New jars")
+  second.click("Wipe it")
+  make(second, "+A AB")
+  first.click("Wipe it")
+  expect holdings(second) == ["0 liters", "3 liters"]
+}
+
 test "a refused guess isn't explained once another tab has wiped the pour that refuted it" {
   (first, second) = (open_tab("/"), open_tab("/"))
   helpers.travel_to(first, "Moon Pool")
