@@ -17,6 +17,7 @@ Drag a jar, or press it and then press where it should go: the well to fill it, 
 - **Par** is the number of moves that the guide takes, going only by the ledger. She isn't perfect, so she can be beaten. Par earns three stars, up to half as many moves again earns two, and any other win earns one.
 - **A move** is a fill, an emptying, a pour, a drink, a wrong ration, a hint or a refused chalk mark. Trying a move that would shift no water is free, and so is hearing a hint again.
 - **Start over** keeps the jars, and **New jars** deals others. There's no undo, since a pour can't be unseen. The browser saves each well's game and its best stars.
+- **Two tabs** play one journey. A move or a wipe is dropped if another tab has changed the game that it was meant for, and the newer game is shown.
 
 The brief left these open. A tie is reported as one, and two unknown jars may be the same size. No camel drinks until every jar is chalked. A guess that's right but unproven is refused. The ledger draws no conclusion from a camel's ration, though you may.
 
@@ -38,7 +39,7 @@ Sizes and amounts are whole numbers, by their types. These are **proved**:
 | From any position, every size can still be deduced, every ration measured and the game won. | plodder.stet, deal.stet |
 | If two games differ only in their real sizes, the same jars are empty and full, the same sizes are chalked and struck, and the guide gives the same hint. Only a pour that shifts water can get a different answer. | secrecy.stet |
 | The guide never advises a chalk mark or an offer that would be refused. | guide.stet |
-| A win earns the stars listed above for its moves and par. Recording a visit never lowers any well's stars, and changes no other well. | journey.stet |
+| A win earns the stars listed above for its moves and par. A game is recorded just when the caravan's well and its saved game are the ones that the caller says it showed. That never lowers any well's stars, and changes no other well. | journey.stet |
 | The seed that's chosen for New jars deals other sizes. | route.stet |
 
 **Where the proofs stop:**
@@ -56,6 +57,7 @@ These are **only tested**:
 - Par, that a repeated hint is free, and that nothing can be played after a win.
 - How statements and amounts are written out. Generated ones are read back, and worked out as a reader would.
 - That a saved game is played again as it was, and that the page shows it truly. readback.tests compares the jars, the tags, the ledger, the rations and the count of moves with a plain model, after each act of one whole game at each well.
+- That no gesture in a tab that has fallen behind changes what's saved. two_tabs.tests tries each way of saving.
 - The page's sentences, dragging, the keys, saving and playing in two tabs, by examples.
 
 No test listens to the sounds or watches the animations.

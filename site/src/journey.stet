@@ -16,16 +16,32 @@ pub fn Journey.visit(self, well: Well) -> Visit {
   @visits.get(well) else Visit { seed: well.first_seed }
 }
 
-pub fn Journey.record(edit self, well: Well, latest: Visit) {
-  // Stars that have been earned are never lost.
-  claim every other: Well { @visit(other).stars >= old @visit(other).stars }
+// The well that a tab is showing, and the game there.
+pub data Stop { well: Well, visit: Visit }
 
-  // The well gets the new game and the better of its stars, and no other well changes.
-  claim @visit(well) == Visit { ..latest, stars: max(latest.stars, old @visit(well).stars) }
-  claim every other: Well { other == well or @visit(other) == old @visit(other) }
+// Puts `latest` in place of the game that the player was shown. It's refused if another tab has
+// played on or moved the caravan since.
+pub fn Journey.record(edit self, shown: Stop, latest: Visit) -> Bool {
+  // No game is lost that the player hasn't seen, and stars that have been earned never are.
+  claim every well: Well {
+    @visit(well) == old @visit(well) or (well == shown.well and old @visit(well) == shown.visit)
+  }
+
+  claim every well: Well { @visit(well).stars >= old @visit(well).stars }
+
+  // The well gets the new game and the better of its stars.
+  claim result == (old @at == shown.well and old @visit(shown.well) == shown.visit)
+  claim if result {
+    @visit(shown.well) == Visit { ..latest, stars: max(latest.stars, shown.visit.stars) }
+  } else {
+    identical(self, old self)
+  }
+
   claim @at == old @at
 
-  @visits[well] = Visit { ..latest, stars: max(latest.stars, @visit(well).stars) }
+  if @at != shown.well or @visit(@at) != shown.visit { return false }
+  @visits[@at] = Visit { ..latest, stars: max(latest.stars, shown.visit.stars) }
+  true
 }
 
 pub fn stars_for(moves: Int, par: Int) -> Stars {

@@ -38,14 +38,14 @@ fn new_seed() -> Int {
 }
 
 fn begin_again(seed: Int) {
-  well = session.well
+  // The answer is about this game, whatever another tab does while the question is open.
+  shown = session.stop
   if session.has_begun and not session.game.is_won() {
     detail = "Your pours at this well will be forgotten. You keep any stars."
     if not await dialog.confirm("Wipe the ledger?", detail: detail, accept: "Wipe it") { return }
   }
 
-  // Another tab may have moved the caravan while the question was open.
-  if session.well == well { session.begin(seed) }
+  session.begin(shown, seed)
 }
 
 pub view Farewell() {

@@ -2,7 +2,7 @@
 import storage
 import ./game { Act, Game, Report }
 import ./guide
-import ./journey { Journey, Stars, Visit, stars_for }
+import ./journey { Journey, Stars, Stop, Visit, stars_for }
 import ./layout { Layout }
 import ./ledger { Guess }
 import ./narration
@@ -16,6 +16,7 @@ pub var news: News? = none
 live saved = storage.slot("journey", Journey {}, on.outside_change: @news = none)
 
 pub live well = @saved.value.at
+pub live stop = Stop { well: @well, visit: @visit }
 pub live seed = @visit.seed
 pub live penciled = @visit.penciled
 pub live has_begun = @game.moves > 0 or not @penciled.is_empty()
@@ -39,7 +40,7 @@ fn stars_of(played: Game) -> Stars {
   if played.is_won() { stars_for(played.moves, @par) } else { 0 }
 }
 
-// This does nothing, and returns none, once the game is won.
+// This does nothing, and returns none, once the game is won, or if this tab had fallen behind.
 pub fn play(act: Act) -> News? {
   if @game.is_won() { return none }
   var next = copy @game
@@ -49,7 +50,8 @@ pub fn play(act: Act) -> News? {
   // The guide repeats herself for free.
   is_repeated_hint = act == :ask and @visit.acts.last() == act
   if next != @game and not is_repeated_hint {
-    save(Visit { ..@visit, acts: @visit.acts + [act], stars: stars_of(next) })
+    latest = Visit { ..@visit, acts: @visit.acts + [act], stars: stars_of(next) }
+    if not save(@stop, latest) { return none }
   }
 
   @news = News { report, proved }
@@ -58,7 +60,8 @@ pub fn play(act: Act) -> News? {
 
 pub fn toggle_pencil(guess: Guess) {
   others = @penciled.filter(other => other != guess)
-  save(Visit { ..@visit, penciled: if @penciled.has(guess) { others } else { others + [guess] } })
+  marks = if @penciled.has(guess) { others } else { others + [guess] }
+  _ = save(@stop, Visit { ..@visit, penciled: marks })
 }
 
 pub fn travel_to(place: Well) {
@@ -66,12 +69,12 @@ pub fn travel_to(place: Well) {
   @news = none
 }
 
-pub fn begin(new_seed: Int) {
-  save(Visit { seed: new_seed })
+pub fn begin(shown: Stop, new_seed: Int) {
+  _ = save(shown, Visit { seed: new_seed })
   @news = none
 }
 
-fn save(latest: Visit) {
-  place = @well
-  @saved.change(journey => journey.record(place, latest))
+// If it's refused, the tab now shows the newer game.
+fn save(shown: Stop, latest: Visit) -> Bool {
+  @saved.change(journey => journey.record(shown, latest))
 }
