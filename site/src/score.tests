@@ -1,5 +1,5 @@
 import test_tabs { BrowserTab, css, open_tab }
-import ./helpers { holdings, make, message, serve, travel_to, win_first_well }
+import ./helpers { holdings, make, message, proof_of_five, serve, travel_to, win_first_well }
 
 with test_tabs
 
@@ -62,6 +62,17 @@ test "a hint costs one move, however often it's repeated" {
   tab.reload()
   tab.click("Hint")
   expect message(tab) == "The guide says: “Fill Amber.”" and tab.texts(css(".tally")) == ["1 move"]
+}
+
+test "a hint is still free to hear again after a camel has spat" {
+  tab = open_tab("/")
+  make(tab, proof_of_five)
+  tab.click("Hint")
+  hint = message(tab)
+  serve(tab, "Amber", "Zahra")
+  expect tab.texts(css(".tally")) == ["10 moves"]
+  tab.click("Hint")
+  expect message(tab) == hint and tab.texts(css(".tally")) == ["10 moves"]
 }
 
 fn obey_hint(tab: BrowserTab) {
