@@ -216,6 +216,21 @@ pub fn Game.after(take self, acts: [Act]) -> Game {
   self
 }
 
+// These two are for the lemma below.
+fn Game.then(take self, act: Act) -> Game {
+  _ = @play(act)
+  self
+}
+
+fn Game.has_a_free_hint(self) -> Bool { @then(:ask).moves == @moves }
+
+// Nobody pays twice for a hint about one position, whatever they try in between.
+pub proof fn a_hint_is_paid_for_once(game: Game, act: Act) {
+  spec next = game.then(act)
+  spec is_same_position = next.jars == game.jars and next.is_chalked == game.is_chalked
+  claim next.has_a_free_hint() == (act == :ask or (is_same_position and game.has_a_free_hint()))
+}
+
 fn costs_a_move(report: Report) -> Bool {
   match report {
     :moved(_) | :drank(_, _) | :spat(_, _) | :contradicted(_) | :unproven(_) | :asked => true
