@@ -15,7 +15,7 @@ Drag a jar, or press it and then press where it should go: the well to fill it, 
 
 - **There are eight wells,** with two to four jars, to play in any order. By day the ledger strikes sizes out for you. At the three that are reached by night, you get the statements and a pencil, and name each size yourself.
 - **Par** is the number of moves that the guide takes, going only by the ledger. She isn't perfect, so she can be beaten. Par earns three stars, up to half as many moves again earns two, and any other win earns one.
-- **A move** is a fill, an emptying, a pour, a drink, a wrong ration, a hint or a refused chalk mark. Trying a move that would shift no water is free, and so is hearing a hint again.
+- **A move** is a fill, an emptying, a pour, a drink, a wrong ration, a hint or a refused chalk mark. Trying a move that would shift no water is free, and so is hearing a hint again, until water has moved or a size has been chalked.
 - **Start over** keeps the jars, and **New jars** deals others. There's no undo, since a pour can't be unseen. The browser saves each well's game and its best stars.
 - **Two tabs** play one journey. A move or a wipe is dropped if another tab has changed the game that it was meant for, and the newer game is shown.
 
@@ -35,7 +35,7 @@ Sizes and amounts are whole numbers, by their types. These are **proved**:
 | A thirsty camel drinks just when every size is chalked and the jar has its exact ration. The game is won just when every camel has had its ration. | game.stet |
 | The game gives out a size only when the pours leave no other. By day it's chalked at once. By night it's chalked when you name it, and it stays chalked. | game.stet |
 | The real size is never struck. By day, every size that contradicts the pours is struck. By night, such a size is struck just when you've been told that it's wrong, or have chalked its jar. Each struck size has a line that ruled it out. | game.stet |
-| Each act costs one move or none, as listed above. | game.stet |
+| Each act costs one move or none, as listed above. A hint about one position is paid for once. | game.stet |
 | From any position, every size can still be deduced, every ration measured and the game won. | plodder.stet, deal.stet |
 | If two games differ only in their real sizes, the same jars are empty and full, the same sizes are chalked and struck, and the guide gives the same hint. Only a pour that shifts water can get a different answer. | secrecy.stet |
 | The guide never advises a chalk mark or an offer that would be refused. | guide.stet |
@@ -54,7 +54,7 @@ These are **only tested**:
 
 - The guide's hints lead to a win, in under 60 moves and with none that's pointless. With two jars, that's tried from every position of one deal for each set of jars that makes enough riddles. With three, it's tried from the start of such a deal for each set. At every well, it's also tried on generated seeds, after up to 120 random acts.
 - A deal has its full number of camels, each with its own ration, and each well's first seed deals what it always has.
-- Par, that a repeated hint is free, and that nothing can be played after a win.
+- Par, and that nothing can be played after a win.
 - How statements and amounts are written out. Generated ones are read back, and worked out as a reader would.
 - That a saved game is played again as it was, and that the page shows it truly. readback.tests compares the jars, the tags, the ledger, the rations and the count of moves with a plain model, after each act of one whole game at each well.
 - That no gesture in a tab that has fallen behind changes what's saved. two_tabs.tests tries each way of saving.

@@ -29,6 +29,8 @@ pub type Game {
   deal: Deal,
   jars: Jars,
   is_chalked: [Bool; max_jars] = [false; max_jars],
+  // Whether a hint has been paid for since water last moved, or a size was last chalked.
+  is_hint_paid: Bool = false,
   pub readonly light: Light,
   pub readonly ledger: Ledger,
   pub readonly drunk: [Liters; max_camels] = [0, 0, 0],
@@ -60,6 +62,7 @@ pub type Game {
 pub fn Game.new(deal: Deal, light: Light) -> Game {
   claim result.deal == deal and result.light == light and result.ledger.seen.is_empty()
   claim result.moves == 0 and result.drunk.sum() == 0 and result.wrong_guesses.is_empty()
+  claim not result.is_hint_paid
 
   ledger = Ledger(deal.terms)
   Game { deal, jars: Jars(deal.sizes), is_chalked: proven_jars(ledger), light, ledger }
@@ -195,9 +198,11 @@ pub fn Game.play(edit self, act: Act) -> Report {
     @wrong_guesses == old @wrong_guesses
   }
 
-  claim @moves - old @moves
-    == if result is :pointless(_) | :too_soon | :not_thirsty(_) | :chalked(_) { 0 } else { 1 }
+  spec is_free = result is :pointless(_) | :too_soon | :not_thirsty(_) | :chalked(_)
+    or (result == :asked and old @is_hint_paid)
+  claim @moves - old @moves == if is_free { 0 } else { 1 }
 
+  position = (@jars, @is_chalked)
   report = match act {
     :move(move) => @move_water(move)
     :offer(jar, camel) => @offer(jar, camel)
@@ -205,7 +210,9 @@ pub fn Game.play(edit self, act: Act) -> Report {
     :ask => Report.asked
   }
 
-  if costs_a_move(report) { @moves += 1 }
+  if @costs_a_move(report) { @moves += 1 }
+  if (@jars, @is_chalked) != position { @is_hint_paid = false }
+  if report == :asked { @is_hint_paid = true }
   report
 }
 
@@ -231,9 +238,10 @@ pub proof fn a_hint_is_paid_for_once(game: Game, act: Act) {
   claim next.has_a_free_hint() == (act == :ask or (is_same_position and game.has_a_free_hint()))
 }
 
-fn costs_a_move(report: Report) -> Bool {
+fn Game.costs_a_move(self, report: Report) -> Bool {
   match report {
-    :moved(_) | :drank(_, _) | :spat(_, _) | :contradicted(_) | :unproven(_) | :asked => true
+    :moved(_) | :drank(_, _) | :spat(_, _) | :contradicted(_) | :unproven(_) => true
+    :asked => not @is_hint_paid
     :pointless(_) | :too_soon | :not_thirsty(_) | :chalked(_) => false
   }
 }

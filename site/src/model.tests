@@ -39,6 +39,7 @@ pub data Model {
   named_jars: List<Int> = [0],
   wrong_guesses: List<Guess> = [],
   moves: Int = 0,
+  has_asked: Bool = false,
 }
 
 pub fn Model.new(well: Well, real_sizes: Sizes, wanted: List<Int>) -> Model {
@@ -73,12 +74,13 @@ pub fn Model.play(edit self, act: Act) {
     :move(move) => if @real.after(move) != @real { @make(move) }
     :offer(jar, camel) => @offer(jar, camel)
     :chalk(guess) => @chalk(guess)
-    :ask => @moves += 1
+    :ask => if not replace(edit @has_asked, true) { @moves += 1 }
   }
 }
 
 fn Model.make(edit self, move: Move) {
   @moves += 1
+  @has_asked = false
   @real = @real.after(move)
   @worlds = @worlds.map(world => world.after(move))
   :pour(from, to) = move else return
@@ -101,5 +103,10 @@ fn Model.offer(edit self, jar: Int, camel: Int) {
 fn Model.chalk(edit self, guess: Guess) {
   open = sizes_of(guess.jar, @worlds)
   if not open.has(guess.size) { @wrong_guesses.push(guess) }
-  if open.has(guess.size) and open.size == 1 { @named_jars.push(guess.jar) } else { @moves += 1 }
+  if not open.has(guess.size) or open.size > 1 {
+    @moves += 1
+  } else if not @is_chalked(guess.jar) {
+    @named_jars.push(guess.jar)
+    @has_asked = false
+  }
 }

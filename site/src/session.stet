@@ -46,10 +46,7 @@ pub fn play(act: Act) -> News? {
   var next = copy @game
   report = next.play(act)
   proved = next.chalk_marks().filter(mark => @game.chalked_size(mark.jar) is none)
-
-  // The guide repeats herself for free.
-  is_repeated_hint = act == :ask and @visit.acts.last() == act
-  if next != @game and not is_repeated_hint {
+  if next != @game {
     latest = Visit { ..@visit, acts: @visit.acts + [act], stars: stars_of(next) }
     if not save(@stop, latest) { return none }
   }
