@@ -45,6 +45,26 @@ test "a finger can drag a jar, and tap one straight after" {
   expect holdings(tab) == ["0 liters", "3 liters"]
 }
 
+fn touch_screen(width: Int) -> BrowserTab {
+  tab = open_blank_tab()
+  tab.add_touch_screen()
+  tab.resize(width, 900)
+  tab.visit("/")
+  tab
+}
+
+fn tap_and_slip(tab: BrowserTab, target: Str, x: F64, y: F64) {
+  tab.finger_down(target, 25.0, 25.0)
+  tab.finger_move(target, 25.0 + x, 25.0 + y)
+  tab.finger_up()
+}
+
+test "on a phone, a tap that slips a little still picks a jar up" {
+  tab = touch_screen(360)
+  tap_and_slip(tab, "Amber jar", 7.0, 0.0)
+  expect tab.texts(css(".held text")) == ["3"]
+}
+
 test "touching the well with no jar says what to do" {
   tab = open_tab("/")
   tab.click("The well")
