@@ -65,6 +65,20 @@ test "on a phone, a tap that slips a little still picks a jar up" {
   expect tab.texts(css(".held text")) == ["3"]
 }
 
+test "on any screen, a slip that a plain button forgives still pours, and a drag still drags" {
+  set_time_limit(120s)
+  tab = touch_screen(each(320, 600, 1280))
+  (x, y) = each((5.0, 0.0), (0.0, -10.0), (-10.0, 10.0))
+  tap_and_slip(tab, "Amber jar", x, y)
+  tap_and_slip(tab, "The well", x, y)
+  tap_and_slip(tab, "Amber jar", x, y)
+  tap_and_slip(tab, "Blue jar", x, y)
+  expect holdings(tab) == ["0 liters", "3 liters"]
+  tab.finger_down("Blue jar", 25.0, 25.0)
+  tab.finger_move("Blue jar", 45.0, 25.0)
+  expect tab.texts(css(".dragged text")) == ["B"]
+}
+
 test "touching the well with no jar says what to do" {
   tab = open_tab("/")
   tab.click("The well")
