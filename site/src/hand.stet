@@ -5,8 +5,9 @@ import ./layout { Point, Spot }
 import ./session
 import ./sound
 
-// A press that moves less far than this, in the picture's units, is a click.
-const drag_distance = 16.0
+// A press that moves less far than this is a click. It's measured on the screen, since a finger
+// slips just as far when the picture is small.
+const drag_pixels = 15.0
 
 data Grip { jar: Jar, pointer: Int, start: Point, at: Point, is_drag: Bool = false }
 
@@ -71,9 +72,10 @@ pub fn press(spot: Spot, pointer: Int, at: Point) {
   if spot is :jar(jar) { @grip = Grip { jar, pointer, start: at, at } }
 }
 
-pub fn move(pointer: Int, at: Point) {
+pub fn move(pointer: Int, at: Point, units_per_pixel: F64) {
   if @grip is some(grip) and grip.pointer == pointer {
-    if not grip.is_drag and at.minus(grip.start).length() < drag_distance { return }
+    pixels = at.minus(grip.start).length() / units_per_pixel
+    if not grip.is_drag and pixels < drag_pixels { return }
     (@held, @has_dragged, @lacks_jar) = (grip.jar, true, false)
     @grip = Grip { ..grip, at, is_drag: true }
   }

@@ -22,7 +22,7 @@ pub view SpotButtons(places: Layout) {
       disabled={session.game.is_won()}
       on.click={hand.click(spot, event.click_count == 0)}
       on.pointerdown={if event.button == 0 { hand.press(spot, event.id, point_of(event)) }}
-      on.pointermove={hand.move(event.id, point_of(event))}
+      on.pointermove={hand.move(event.id, point_of(event), units_per_pixel())}
       on.pointerup={hand.release(event.id)}
       on.pointercancel={hand.cancel(event.id)}
     >
@@ -31,9 +31,11 @@ pub view SpotButtons(places: Layout) {
   }
 }
 
+fn scene_rect() -> page.Rect { page.rect("#scene") else panic("the buttons are inside the scene") }
+fn units_per_pixel() -> F64 { width / scene_rect().width }
+
 fn point_of(event: PointerEvent) -> Point {
-  scene = page.rect("#scene") else panic("the buttons are inside the scene")
-  scale = width / scene.width
+  (scene, scale) = (scene_rect(), units_per_pixel())
   Point { x: (event.client_x - scene.x) * scale, y: (event.client_y - scene.y) * scale }
 }
 
