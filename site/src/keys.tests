@@ -48,6 +48,20 @@ test "the keys reach all four jars and all three camels" {
   expect tab.texts(css(".award")) == ["★★★"]
 }
 
+fn hold(tab: BrowserTab, name: Str) {
+  tab.key_down(name)
+  tab.key_repeat(name)
+  tab.key_up(name)
+}
+
+test "a pour's key that's held too long doesn't pick the receiver up" {
+  tab = open_tab("/")
+  press_each(tab, "af a")
+  hold(tab, "b")
+  press_each(tab, "af")
+  expect holdings(tab) == ["3 liters", "3 liters"]
+}
+
 test "a jar that wasn't dealt has no key" {
   tab = open_tab("/")
   press_each(tab, "a c f")
