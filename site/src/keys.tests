@@ -62,6 +62,23 @@ test "a pour's key that's held too long doesn't pick the receiver up" {
   expect holdings(tab) == ["3 liters", "3 liters"]
 }
 
+test "holding any shortcut's key does just what pressing it does" {
+  set_time_limit(120s)
+  (pressed, held) = (open_tab("/"), open_tab("/", browser: "other"))
+  for tab in [pressed, held] { travel_to(tab, "Great Mirage") }
+  jar_in_hand = each("", "b")
+  for command in every_command {
+    for tab in [pressed, held] {
+      tab.press("escape")
+      press_each(tab, "bf {jar_in_hand}")
+    }
+
+    pressed.press(command.keys)
+    hold(held, command.keys)
+    expect held.screen() == pressed.screen()
+  }
+}
+
 test "a jar that wasn't dealt has no key" {
   tab = open_tab("/")
   press_each(tab, "a c f")
