@@ -28,6 +28,7 @@ var listener = shortcuts.Listener()
 
 pub fn press(event: KeyEvent) {
   shortcut = @listener.press(event, @commands) else return
+  if event.repeat { return }
   match shortcut {
     :touch(spot) => hand.touch(spot)
     :put_down => hand.put_down()
