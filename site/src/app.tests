@@ -1,4 +1,4 @@
-import test_tabs { css, open_tab }
+import test_tabs { BrowserTab, css, open_tab }
 import ./helpers { holdings, make, message, proof_of_five, serve, travel_to }
 
 with test_tabs
@@ -90,6 +90,18 @@ test "the largest game fits a phone" {
   make(tab, "+B BA BC +D DC -A CA CB +D DB DC")
   expect not tab.overflows_horizontally(css("html"))
   expect not tab.overflows_horizontally(css("[role=tablist]"))
+}
+
+fn is_message_in_sight(tab: BrowserTab, window_height: Int) -> Bool {
+  box = tab.bounding_box(css(".message"))
+  box.y >= 0.0 and box.y + box.height <= F64(window_height)
+}
+
+test "a hint can be seen on a phone that's held sideways" {
+  tab = open_tab("/")
+  tab.resize(740, 360)
+  tab.click("Hint")
+  expect message(tab).starts_with("The guide says") and is_message_in_sight(tab, 360)
 }
 
 test "clicking at random never breaks the page" {
