@@ -104,6 +104,25 @@ test "a hint can be seen on a phone that's held sideways" {
   expect message(tab).starts_with("The guide says") and is_message_in_sight(tab, 360)
 }
 
+test "in any window, the message is in sight of every control, and doesn't cover it" {
+  set_time_limit(120s)
+  (width, height) = each((320, 480), (740, 360), (900, 650), (1280, 500))
+  tab = open_tab("/")
+  tab.resize(width, height)
+  travel_to(tab, "Moon Pool")
+  make(tab, "+B BA")
+  tab.focus("Amber jar")
+  steps = tab.count(css("main button")) - 1
+  for keys in ["tab", "shift+tab"] {
+    for _ in 0..steps {
+      tab.press(keys)
+      (control, words) = (tab.bounding_box(css(":focus")), tab.bounding_box(css(".message")))
+      expect is_message_in_sight(tab, height)
+      expect not control.overlaps(words) or control.y + control.height > words.y + words.height
+    }
+  }
+}
+
 test "clicking at random never breaks the page" {
   set_time_limit(120s)
   tab = open_tab("/")
