@@ -17,6 +17,9 @@
   --rule: light-dark(#e2cda4, #3b3e66);
   --gold: light-dark(#b97a08, #f5c85c);
   --water: #45b4e6;
+
+  /* This keeps a focused control out from under the message. */
+  scroll-padding-top: 4rem;
 }
 
 .page {

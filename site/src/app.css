@@ -4,22 +4,31 @@ hgroup p { margin: 0; color: var(--muted-foreground); font: italic clamp(0.85rem
 h1 { margin: 0; font-size: clamp(1.25rem, 4vw, 1.7rem) }
 
 .panel { margin: 0; padding: 0 }
-.camp { display: grid; grid-template-columns: minmax(0, 1fr); gap: 0.8rem 1.2rem }
+.camp, .yard { display: flex; flex-direction: column; gap: 0.5rem }
 .desk { display: grid; grid-template: auto minmax(0, 1fr) / minmax(0, 1fr); gap: 0.5rem }
-.yard { display: grid; grid-template-columns: minmax(0, 1fr); gap: 0.5rem; align-content: start }
 
-/* There's always room for the longest message, so that the jars don't jump under the pointer. */
+/* The message stays in sight as the page scrolls. There's always room for the longest, so that the
+   jars don't jump under the pointer. */
 .message {
+  position: sticky;
+  top: 0;
+  z-index: 1;
   display: grid;
   align-items: center;
   min-height: 2lh;
   margin: 0;
+  background: var(--background);
   font: 1.15rem / 1.25 var(--font-heading);
   font-variant-numeric: lining-nums;
 }
 
+/* With the desk below the yard, the message has to follow it there. */
+@media (width < 60rem) {
+  .yard { display: contents }
+}
+
 @media (width >= 60rem) {
-  .camp { grid-template-columns: minmax(0, 1fr) 26rem }
+  .camp { display: grid; grid-template-columns: minmax(0, 1fr) 26rem; gap: 1.2rem }
 
   /* The yard sets the height, and the ledger scrolls within it. */
   .desk { contain: size; min-height: 37rem }

@@ -71,8 +71,6 @@ fn is_left_to_player(game: Game, guess: Guess) -> Bool {
 }
 
 fn prompt(game: Game) -> Text {
-  // On a phone, the page's own message may be out of sight from here.
-  if session.news?.report is some(:unproven(_) | :contradicted(_)) { return session.message }
   if game.light == :night and game.known_jars() is none {
     return "Press a size once to pencil it out, or twice if you think that the clues prove it."
   }
