@@ -48,12 +48,12 @@ Sizes and amounts are whole numbers, by their types. These are **proved**:
 - That proof follows a slow player of its own, and not the guide.
 - They stop at the values that the page is given. None is about what it draws, which act a gesture makes, or what it saves.
 - The rations and par are worked out from the real sizes, so they do tell you something about them. The proof of secrecy compares games that have the same rations, and leaves par out.
-- The search for rations isn't proved. Its recipes are **checked at each deal**, and one that didn't work would be dropped along with its camel. In the same way, New jars tries seeds until one deals other sizes.
+- The search for rations isn't proved. That each of the well's camels has a recipe that works is **checked at each deal**, which would otherwise panic. New jars tries seeds until one deals other sizes.
 
 These are **only tested**:
 
 - The guide's hints lead to a win, in under 60 moves and with none that's pointless. With two jars, that's tried from every position of one deal for each set of jars that makes enough riddles. With three, it's tried from the start of such a deal for each set. At every well, it's also tried on generated seeds, after up to 120 random acts.
-- A deal has its full number of camels, each with its own ration, and each well's first seed deals what it always has.
+- A deal passes that check, no two of its camels have the same ration, and each well's first seed deals what it always has.
 - Par, and that nothing can be played after a win.
 - How statements and amounts are written out. Generated ones are read back, and worked out as a reader would.
 - That a saved game is played again as it was, and that the page shows it truly. readback.tests compares the jars, the tags, the ledger, the rations and the count of moves with a plain model, after each act of one whole game at each well.

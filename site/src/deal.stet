@@ -17,12 +17,12 @@ pub type Deal {
   pub readonly recipes: List<Recipe>,
 }
   claim @terms.allows(@sizes)
-  claim @recipes.size <= max_camels
+  claim 1 <= @recipes.size <= max_camels
   claim every recipe in @recipes { recipe.liters > 0 and recipe.works_from(Jars(@sizes)) }
 
 // The same seed always gives the same deal.
 pub fn Deal.new(terms: Terms, camels: CamelCount, seed: Int) -> Deal {
-  claim result.terms == terms
+  claim result.terms == terms and result.recipes.size == camels
 
   var rng = random.new(seed)
   var sizes = draw_sizes(terms, edit rng)
@@ -34,6 +34,7 @@ pub fn Deal.new(terms: Terms, camels: CamelCount, seed: Int) -> Deal {
   // The search only proposes. A ration is asked for once its recipe has been tried.
   proposed = draw_recipes(sizes, camels, edit rng)
   recipes = proposed.filter(recipe => recipe.liters > 0 and recipe.works_from(Jars(sizes)))
+  if recipes.size != camels { panic("the search finds a recipe that works for each camel") }
   Deal { terms, sizes, recipes }
 }
 
