@@ -49,6 +49,7 @@ Sizes and amounts are whole numbers, by their types. These are **proved**:
 - They stop at the values that the page is given. None is about what it draws, which act a gesture makes, or what it saves.
 - The rations and par are worked out from the real sizes, so they do tell you something about them. The proof of secrecy compares games that have the same rations, and leaves par out.
 - The search for rations isn't proved. That each of the well's camels has a recipe that works is **checked at each deal**, which would otherwise panic. New jars tries seeds until one deals other sizes.
+- Nor is it proved that the guide finds a hint. That she has one until the game is won is **checked on every call**.
 
 These are **only tested**:
 

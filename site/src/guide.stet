@@ -11,8 +11,8 @@ const sample_size = 24
 // Once she has found a pour that tells her something, she looks this much further for a better one.
 const patience = 1
 
-// This is none only when the game is won.
 pub fn advice(game: Game) -> Act? {
+  if game.is_won() { return none }
   if game.known_jars() is some(jars) { return toward_a_drink(game, jars) }
   for jar in 0..game.jar_count() {
     if game.chalked_size(jar) is none and game.ledger.proven_size(jar) is some(size) {
@@ -20,7 +20,7 @@ pub fn advice(game: Game) -> Act? {
     }
   }
 
-  :move(try toward_a_telling_pour(imagine(game.ledger)))
+  :move(toward_a_telling_pour(imagine(game.ledger)))
 }
 
 // She never has the player chalk a size that would be refused, or offer a wrong ration.
@@ -30,21 +30,26 @@ pub proof fn advice_is_accepted(game: Game) {
   }
 }
 
+// She has a hint until the game is won, so par is never the count of an unfinished game.
+pub proof fn advice_lasts_until_the_win(game: Game) {
+  claim if advice(game) returns hint { (hint is none) == game.is_won() }
+}
+
 // The number of moves in which the guide finishes the game.
 pub fn par(take game: Game) -> Int {
   while advice(game) is some(act) { _ = game.play(act) }
   game.moves
 }
 
-fn toward_a_drink(game: Game, jars: Jars) -> Act? {
+fn toward_a_drink(game: Game, jars: Jars) -> Act {
   for recipe in recipes_from(jars) {
     camel = game.rations().find(recipe.liters) else continue
     if not game.is_thirsty(camel) { continue }
     if recipe.moves.first() is some(move) { return :move(move) }
-    return :offer(try jars.water.find(recipe.liters), camel)
+    return :offer(jars.water.find(recipe.liters) else panic("it's measured already"), camel)
   }
 
-  none
+  panic("every ration can be measured")
 }
 
 // The sample stays the same until a pour rules something out, so she never abandons a plan for a
@@ -59,7 +64,7 @@ fn imagine(ledger: Ledger) -> List<Jars> {
 data Plan { first_move: Move?, worlds: List<Jars> }
 
 // Searches breadth first for the pour that tells the most for the moves that it takes to set up.
-fn toward_a_telling_pour(worlds: List<Jars>) -> Move? {
+fn toward_a_telling_pour(worlds: List<Jars>) -> Move {
   var plans: List<Plan> = [Plan { first_move: none, worlds }]
   var visited = Set.of([worlds])
   var best_move: Move? = none, best_rate = 0.0, length = 0, rounds_left = patience
@@ -79,7 +84,7 @@ fn toward_a_telling_pour(worlds: List<Jars>) -> Move? {
     if best_move is not none { rounds_left -= 1 }
   }
 
-  best_move
+  best_move else panic("some pour tells any two sets of jars apart")
 }
 
 // The entropy of a move's outcome, which is 0 if it would end the same way in every world.

@@ -52,18 +52,19 @@ pub fn report_text(game: Game, report: Report) -> Text {
     :contradicted(guess) => struck_text(game, guess)
     :unproven(guess) =>
       "{jar_name(guess.jar)} might take {guess.size}, but the pours allow another size too."
-    :asked => "The guide says: “{advice_text(guide.advice(game) else :ask)}”"
+    :asked => "The guide says: “{advice_text(game)}”"
   }
 }
 
-fn advice_text(act: Act) -> Text {
+fn advice_text(game: Game) -> Text {
+  act = guide.advice(game) else panic("nobody can ask after a win")
   match act {
     :move(:fill(jar)) => "Fill {jar_name(jar)}."
     :move(:empty(jar)) => "Empty {jar_name(jar)}."
     :move(:pour(from, to)) => "Pour {jar_name(from)} into {jar_name(to)}."
     :offer(jar, camel) => "Take {jar_name(jar)} to {camel_name(camel)}."
     :chalk(guess) => "The clues leave only {guess.size} for {jar_name(guess.jar)}. Chalk it."
-    :ask => "There's nothing left to do."
+    :ask => panic("she never advises asking her")
   }
 }
 

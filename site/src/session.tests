@@ -79,6 +79,18 @@ test "a refused guess isn't explained once another tab has wiped the pour that r
   expect first.count(css(".struck")) == 0 and first.count(css(".size")) == 9
 }
 
+test "a hint doesn't follow the player to a game that's won" {
+  (first, second) = (open_tab("/"), open_tab("/"))
+  make(first, "{helpers.proof_of_five} AB")
+  first.click("Hint")
+  helpers.serve(second, "Blue", "Zahra")
+  expect helpers.message(first) == "Every camel here has had its ration."
+  helpers.travel_to(first, "Lone Palm")
+  first.click("Hint")
+  helpers.travel_to(first, "Town Gate")
+  expect helpers.message(first) == "Every camel here has had its ration."
+}
+
 test "a save whose acts name jars and camels that weren't dealt still opens" {
   tab = open_tab("/")
   acts: List<Act> = [
