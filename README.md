@@ -9,6 +9,14 @@ A pouring riddle in which you first have to work out how large the jars are. Onl
 
 It's written in Stet, whose pages are experimental. It has only been tried in Chromium.
 
+## Open questions for the owner
+
+- **Should par be shown before the sizes are known?** At the wells with two jars, par and the rations together fit only one size of Blue in about nine deals out of ten. The player still has to prove it. Par could stay hidden until every jar is chalked.
+- **Should a replay earn stars?** Start over keeps the jars, so you can take every hint, and then repeat the guide's moves for three stars. Stars could be for a first try only.
+- **Should offering an empty jar cost a move?** It counts as a wrong ration, though pouring from one is free.
+- **Should the camels' names be shown?** A hint says "Take Blue to Idris", but only a screen reader is told which camel that is.
+- **Should saves be kept more carefully?** One that can't be read starts the whole journey afresh without a word, and its text is kept under "journey.unread". A browser that's killed can lose its last minute of play. And a save holds a seed, where it could hold the sizes and rations themselves.
+
 ## Playing
 
 Drag a jar, or press it and then press where it should go: the well to fill it, the palm to empty it, another jar, or a camel. "How to play" has the rules and the keys.
@@ -59,7 +67,7 @@ These are **only tested**:
 - How statements and amounts are written out. Generated ones are read back, and worked out as a reader would.
 - That a saved game is played again as it was, and that the page shows it truly. readback.tests compares the jars, the tags, the ledger, the rations and the count of moves with a plain model, after each act of one whole game at each well.
 - That no gesture in a tab that has fallen behind changes what's saved. two_tabs.tests tries each way of saving.
-- The page's sentences, dragging, the keys, saving and playing in two tabs, by examples.
+- The page's sentences, that its message stays in sight, tapping, dragging, the keys, saving and playing in two tabs, by examples.
 
 No test listens to the sounds or watches the animations.
 
@@ -69,6 +77,6 @@ The files in the table have no vars or views, and nor do terms, recipes, notatio
 
 model.tests is the plain model, and `Game.ruling` restates the rules for the claims. Keep both apart from the code that they check.
 
-A game is saved as its seed and its acts. So a change to deal.stet or to a row of route.stet changes the jars in games that are already saved.
+A game is saved as its seed and its acts. So a change to deal.stet, to the order of the search in recipes.stet, to a row of route.stet or to Stet's `random` can change the jars or rations in games that are already saved. route.tests pins each well's first deal, to give warning of that.
 
 The page uses Stet's look, icons, tabs, dialogs, tooltips and shortcuts. It leaves out extra/data_table, since the ledger is a log in one fixed order, with nothing to sort or filter. It also leaves out toasts, since a pour's result has to stay up while you think.
