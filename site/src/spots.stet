@@ -31,7 +31,10 @@ pub view SpotButtons(places: Layout) {
   }
 }
 
-fn scene_rect() -> page.Rect { page.rect("#scene") else panic("the buttons are inside the scene") }
+fn scene_rect() -> page.Rect {
+  page.rect("#scene") else panic("the buttons are inside the scene")
+}
+
 fn units_per_pixel() -> F64 { width / scene_rect().width }
 
 fn point_of(event: PointerEvent) -> Point {
