@@ -66,7 +66,7 @@ These are **only tested**:
 - Par, and that nothing can be played after a win.
 - How statements and amounts are written out. Generated ones are read back, and worked out as a reader would.
 - That a saved game is played again as it was, and that the page shows it truly. readback.tests compares the jars, the tags, the ledger, the rations and the count of moves with a plain model, after each act of one whole game at each well.
-- That no gesture in a tab that has fallen behind changes what's saved. two_tabs.tests tries each way of saving.
+- That no gesture in a tab that has fallen behind changes a saved game. two_tabs.tests tries each way of saving.
 - The page's sentences, that its message stays in sight, tapping, dragging, the keys, saving and playing in two tabs, by examples.
 
 No test listens to the sounds or watches the animations.

@@ -46,6 +46,7 @@ test "two tabs play one game" {
 test "a tab that slept through another's moves doesn't erase them" {
   tab = open_tab("/")
   other = open_tab("/", browser: "other")
+  tab.click("Hint")
   make(other, "+B BA -A BA")
   tab.store(:local, "journey", other.stored(:local, "journey") else "", is_heard: false)
   make(tab, "+A")
@@ -116,6 +117,17 @@ test "the game goes on when nothing can be saved" {
   tab.set_storage_full(true)
   make(tab, "+B BA")
   expect holdings(tab) == ["3 liters", "B − 3 liters"]
+}
+
+test "a game that has outrun its save isn't taken for one that has fallen behind" {
+  tab = open_tab("/")
+  make(tab, "+B")
+  tab.set_storage_full(true)
+  make(tab, "BA -A")
+  tab.set_storage_full(false)
+  make(tab, "BA")
+  tab.reload()
+  expect tab.texts(css(".statement")) == ["B < 6", "B > 3"]
 }
 
 test "a damaged save starts the journey afresh" {
