@@ -9,23 +9,21 @@ A pouring riddle in which you first have to work out how large the jars are. Onl
 
 It's written in Stet, whose pages are experimental. It has only been tried in Chromium.
 
-## Open questions for the owner
-
-- **Should par be shown before the sizes are known?** At the wells with two jars, par and the rations together fit only one size of Blue in about nine deals out of ten. The player still has to prove it. Par could stay hidden until every jar is chalked.
-- **Should a replay earn stars?** Start over keeps the jars, so you can take every hint, and then repeat the guide's moves for three stars. Stars could be for a first try only.
-- **Should offering an empty jar cost a move?** It counts as a wrong ration, though pouring from one is free.
-- **Should the camels' names be shown?** A hint says "Take Blue to Idris", but only a screen reader is told which camel that is.
-- **Should saves be kept more carefully?** One that can't be read starts the whole journey afresh without a word, and its text is kept under "journey.unread". A browser that's killed can lose its last minute of play. And a save holds a seed, where it could hold the sizes and rations themselves.
-
 ## Playing
 
 Drag a jar, or press it and then press where it should go: the well to fill it, the palm to empty it, another jar, or a camel. "How to play" has the rules and the keys.
 
 - **There are eight wells,** with two to four jars, to play in any order. By day the ledger strikes sizes out for you. At the three that are reached by night, you get the statements and a pencil, and name each size yourself.
-- **Par** is the number of moves that the guide takes, going only by the ledger. She isn't perfect, so she can be beaten. Par earns three stars, up to half as many moves again earns two, and any other win earns one.
+- **Par** is the number of moves that the guide takes, going only by the ledger. It's shown from the start. She isn't perfect, so she can be beaten. Par earns three stars, up to half as many moves again earns two, and any other win earns one.
 - **A move** is a fill, an emptying, a pour, a drink, a wrong ration, a hint or a refused chalk mark. Trying a move that would shift no water is free, and so is hearing a hint again, until water has moved or a size has been chalked.
-- **Start over** keeps the jars, and **New jars** deals others. There's no undo, since a pour can't be unseen. The browser saves each well's game and its best stars.
-- **Two tabs** play one journey. A move or a wipe is dropped if another tab has changed the game that it was meant for, and the newer game is shown.
+- **Offering an empty jar is free,** and changes nothing: the camel doesn't spit, and a hint stays paid for. You're told that the jar has nothing to offer, unless the camel has had enough or a size is still to be chalked. A saved game that paid for such an offer gets the move back, and any star that it cost.
+- **Each camel wears its name,** before and after it drinks.
+- **Start over** keeps the jars, and **New jars** deals others. A replay can earn stars, since finding a shorter way is part of the riddle. There's no undo, since a pour can't be unseen.
+- **The browser saves** each well's best stars, and its game as a seed and your acts. The game that you see is what comes of playing all of those acts, in order.
+- **A save that can't be read** starts a new journey, and the page says so until you dismiss the notice. Once the new journey is saved, the old text is kept under "journey.unread", and a reload doesn't bring the notice back.
+- **Two tabs** play one journey. A move, hint, pencil mark, chalk mark or wipe is dropped if another tab has changed the game that it was meant for. The newer game is shown, and the message says that it wasn't done, until the next message. A tab that only follows another's play doesn't say that.
+
+**A limit:** a browser that's killed can lose its last minute of play.
 
 The brief left these open. A tie is reported as one, and two unknown jars may be the same size. No camel drinks until every jar is chalked. A guess that's right but unproven is refused. The ledger draws no conclusion from a camel's ration, though you may.
 
