@@ -75,6 +75,10 @@ test "a camel drains the jar, and won't drink twice" {
   make(tab, "+B BA -A BA -A BA +B BA -A BA -A BA -B AB +A AB")
   serve(tab, "Blue", "Zahra")
   expect holdings(tab) == ["0 liters", "0 liters"] and tab.texts(css(".ration")) == ["5"]
+  serve(tab, "Blue", "Zahra")
+  expect message(tab) == "Zahra has had enough."
+  serve(tab, "Blue", "Idris")
+  expect message(tab) == "Blue has nothing to offer."
   make(tab, "+A AB +A AB")
   serve(tab, "Blue", "Zahra")
   expect message(tab) == "Zahra has had enough." and holdings(tab) == ["0 liters", "8 liters"]

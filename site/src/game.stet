@@ -17,6 +17,7 @@ pub type Report =
   | pointless(Move)
   | drank(jar: Jar, camel: Camel)
   | spat(jar: Jar, camel: Camel)
+  | nothing_to_offer(Jar)
   | too_soon
   | not_thirsty(Camel)
   | chalked(Guess)
@@ -151,6 +152,7 @@ pub spec fn Game.ruling(self, act: Act) -> Report {
     :move(move) => :moved(observe(@jars, move))
     :offer(_, camel) if camel >= @deal.rations().size or @drunk[camel] > 0 => :not_thirsty(camel)
     :offer(_, _) if @is_chalked != [true; max_jars] => :too_soon
+    :offer(jar, _) if @jars.water[jar] == 0 => :nothing_to_offer(jar)
     :offer(jar, camel) if @jars.water[jar] == @deal.rations()[camel] => :drank(jar, camel)
     :offer(jar, camel) => :spat(jar, camel)
     :chalk(guess) if @ledger.proves(guess) => :chalked(guess)
@@ -198,9 +200,16 @@ pub fn Game.play(edit self, act: Act) -> Report {
     @wrong_guesses == old @wrong_guesses
   }
 
-  spec is_free = result is :pointless(_) | :too_soon | :not_thirsty(_) | :chalked(_)
+  spec is_free = result is :pointless(_)
+      | :nothing_to_offer(_)
+      | :too_soon
+      | :not_thirsty(_)
+      | :chalked(_)
     or (result == :asked and old @is_hint_paid)
   claim @moves - old @moves == if is_free { 0 } else { 1 }
+
+  // Offering an empty jar changes nothing at all, whichever camel it's taken to, and whenever.
+  claim if act is :offer(jar, _) and old @jars.water[jar] == 0 { identical(self, old self) }
 
   position = (@jars, @is_chalked)
   report = match act {
@@ -242,7 +251,7 @@ fn Game.costs_a_move(self, report: Report) -> Bool {
   match report {
     :moved(_) | :drank(_, _) | :spat(_, _) | :contradicted(_) | :unproven(_) => true
     :asked => not @is_hint_paid
-    :pointless(_) | :too_soon | :not_thirsty(_) | :chalked(_) => false
+    :pointless(_) | :nothing_to_offer(_) | :too_soon | :not_thirsty(_) | :chalked(_) => false
   }
 }
 
@@ -279,6 +288,7 @@ fn Game.offer(edit self, jar: Jar, camel: Camel) -> Report {
 
   if not @is_thirsty(camel) { return :not_thirsty(camel) }
   if @known_jars() is none { return :too_soon }
+  if @is_empty(jar) { return :nothing_to_offer(jar) }
   liters = @jars.water[jar]
   if liters != @rations()[camel] { return :spat(jar, camel) }
   _ = @move_water(:empty(jar))

@@ -24,7 +24,11 @@ pub fn make(tab: BrowserTab, moves: Str) {
 // At the first well, these prove that Blue takes 5, and leave 1 liter in it and 3 in Amber.
 pub const proof_of_five = "+B BA -A BA +B BA -A BA"
 
+// These prove it too, and leave Zahra's 4 liters in Blue, with Amber empty.
+pub const opening = "+A AB +A AB -B AB +A AB"
+
 pub fn message(tab: BrowserTab) -> Text { tab.texts(css(".message")).join("") }
+pub fn tally(tab: BrowserTab) -> Text { tab.texts(css(".tally")).join("") }
 pub fn holdings(tab: BrowserTab) -> List<Text> { tab.texts(css(".holding")) }
 pub fn travel_to(tab: BrowserTab, well: Str) { tab.click(css(".place", text: well)) }
 

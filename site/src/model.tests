@@ -91,7 +91,7 @@ fn Model.make(edit self, move: Move) {
 }
 
 fn Model.offer(edit self, jar: Int, camel: Int) {
-  if @wanted[camel] == 0 or not @is_all_chalked() { return }
+  if @wanted[camel] == 0 or not @is_all_chalked() or @real.water[jar] == 0 { return }
   if @real.water[jar] == @wanted[camel] {
     @wanted[camel] = 0
     @make(:empty(jar))

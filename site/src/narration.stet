@@ -46,6 +46,7 @@ pub fn report_text(game: Game, report: Report) -> Text {
     :pointless(:pour(_, to)) => "{jar_name(to)} is already full."
     :drank(_, camel) => "{camel_name(camel)} drank exactly {liters_text(game.drunk[camel])}."
     :spat(jar, camel) => "{camel_name(camel)} spits. {jar_name(jar)} has {holding_text(game, jar)}, and the ration is {game.rations()[camel]}."
+    :nothing_to_offer(jar) => "{jar_name(jar)} has nothing to offer."
     :too_soon => "The camels won't drink until every jar has its size chalked on it."
     :not_thirsty(camel) => "{camel_name(camel)} has had enough."
     :chalked(_) => "Well reckoned!"

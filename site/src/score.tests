@@ -1,5 +1,7 @@
 import test_tabs { BrowserTab, css, open_tab }
-import ./helpers { holdings, make, message, proof_of_five, serve, travel_to, win_first_well }
+import ./helpers {
+  holdings, make, message, opening, proof_of_five, serve, tally, travel_to, win_first_well,
+}
 
 with test_tabs
 
@@ -21,12 +23,25 @@ test "a win ends the game, and leads on to the next well" {
 
 test "par earns three stars, which a worse game doesn't take away" {
   tab = open_tab("/")
-  make(tab, "+A AB +A AB -B AB +A AB")
+  make(tab, opening)
   serve(tab, "Blue", "Zahra")
   expect tab.texts(css(".verdict p")) == ["You took 9 moves, just as the guide would."]
   tab.click("Start over")
   win_first_well(tab)
   expect tab.texts(css(".award")) == ["★★☆"] and tab.texts(css(".trail .stars"))[0] == "★★★"
+}
+
+test "a replay shows par from the start, and can earn more stars" {
+  tab = open_tab("/")
+  tab.click("Hint")
+  make(tab, opening)
+  serve(tab, "Blue", "Zahra")
+  expect tally(tab) == "10 moves" and tab.texts(css(".trail .stars"))[0] == "★★☆"
+  tab.click("Start over")
+  expect tab.texts(css(".score p")) == ["0 moves", "par 9"]
+  make(tab, opening)
+  serve(tab, "Blue", "Zahra")
+  expect tally(tab) == "9 moves" and tab.texts(css(".trail .stars"))[0] == "★★★"
 }
 
 test "a game in progress is wiped only if the player agrees" {
@@ -73,6 +88,29 @@ test "a hint is still free to hear again after a camel has spat" {
   expect tab.texts(css(".tally")) == ["10 moves"]
   tab.click("Hint")
   expect message(tab) == hint and tab.texts(css(".tally")) == ["10 moves"]
+}
+
+test "offering an empty jar is free, and the camel doesn't spit" {
+  tab = open_tab("/")
+  make(tab, opening)
+  serve(tab, "Amber", "Zahra")
+  expect message(tab) == "Amber has nothing to offer." and tally(tab) == "8 moves"
+  expect tab.count(css(".cry")) == 0
+  serve(tab, "Blue", "Zahra")
+  expect tally(tab) == "9 moves" and tab.texts(css(".award")) == ["★★★"]
+}
+
+test "an empty jar waits for the chalk like any other, and leaves a hint paid for" {
+  tab = open_tab("/")
+  serve(tab, "Amber", "Zahra")
+  expect message(tab) == "The camels won't drink until every jar has its size chalked on it."
+  expect tally(tab) == "0 moves"
+  make(tab, opening)
+  tab.click("Hint")
+  expect message(tab) == "The guide says: “Take Blue to Zahra.”"
+  serve(tab, "Amber", "Zahra")
+  tab.click("Hint")
+  expect message(tab) == "The guide says: “Take Blue to Zahra.”" and tally(tab) == "9 moves"
 }
 
 fn obey_hint(tab: BrowserTab) {
