@@ -2,6 +2,7 @@
 // those, so no saved text can make one that breaks the rules.
 import json { Json }
 import ./game { Act }
+import ./guide
 import ./ledger { Guess }
 import ./route { Well }
 
@@ -42,6 +43,33 @@ pub fn Journey.record(edit self, shown: Stop, latest: Visit) -> Bool {
   if @at != shown.well or @visit(@at) != shown.visit { return false }
   @visits[@at] = Visit { ..latest, stars: max(latest.stars, shown.visit.stars) }
   true
+}
+
+// Offering an empty jar once cost a move, so a win that has such an offer may have been saved with
+// too few stars. This is what it earns today, if that's more.
+pub fn Journey.stars_owed(self, well: Well) -> Stars? {
+  visit = @visit(well)
+
+  // Dealing is slow and par is slower, so most games are passed over before either.
+  offers = visit.acts.count(act => act is :offer(_, _))
+  if visit.stars is 0 | 3 or offers <= well.camels { return none }
+  dealt = well.deal(visit.seed)
+  var game = copy dealt, is_refunded = false
+  for act in visit.acts {
+    if game.play(act) is :nothing_to_offer(_) { is_refunded = true }
+  }
+
+  if not is_refunded or not game.is_won() { return none }
+  stars = stars_for(game.moves, guide.par(dealt))
+  if stars > visit.stars { stars } else { none }
+}
+
+pub fn Journey.award(edit self, well: Well, stars: Stars) {
+  claim @at == old @at
+  claim @visit(well) == Visit { ..old @visit(well), stars: max(stars, old @visit(well).stars) }
+  claim every other: Well { other == well or @visit(other) == old @visit(other) }
+
+  @visits[well] = Visit { ..@visit(well), stars: max(stars, @visit(well).stars) }
 }
 
 pub fn stars_for(moves: Int, par: Int) -> Stars {

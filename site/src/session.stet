@@ -34,6 +34,13 @@ pub live message = match @news {
   none => narration.situation(@game)
 }
 
+task give_back_stars {
+  for place in Well.all {
+    owed = @saved.value.stars_owed(place) else continue
+    @saved.change(journey => journey.award(place, owed))
+  }
+}
+
 pub fn best_stars(place: Well) -> Stars { @saved.value.visit(place).stars }
 
 fn stars_of(played: Game) -> Stars {

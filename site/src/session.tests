@@ -112,6 +112,29 @@ test "a save whose acts name jars and camels that weren't dealt still opens" {
   expect holdings(tab) == ["0 liters", "B liters"] and tab.count(css(".statement, .chalked")) == 0
 }
 
+// The first well's shortest win, with `slips` just before the drink.
+fn win_with(slips: List<Act>) -> List<Act> {
+  jarful: List<Act> = [:move(:fill(0)), :move(:pour(0, 1))]
+  jarful + jarful + [:move(:empty(1)), :move(:pour(0, 1))] + jarful + slips + [:offer(1, 0)]
+}
+
+test "a saved win that paid for an empty offer gets its move back, and just the stars that it cost" {
+  set_time_limit(120s)
+  (has_hint, moves, earned) = each((false, "9 moves", "★★★"), (true, "10 moves", "★★☆"))
+  acts = win_with(if has_hint { [:offer(0, 0), :ask] } else { [:offer(0, 0)] })
+  var journey = Journey { at: :palm }
+  journey.visits[:gate] = Visit { seed: Well.gate.first_seed, acts, stars: 2 }
+  tab = open_tab("/")
+  tab.store(:local, "journey", json.encode(journey))
+  tab.reload()
+  expect tab.texts(css(".trail .stars"))[..2] == [earned, "☆☆☆"]
+  helpers.travel_to(tab, "Town Gate")
+  expect helpers.tally(tab) == moves and tab.texts(css(".award")) == [earned]
+  tab.click("Start over")
+  tab.reload()
+  expect tab.texts(css(".trail .stars"))[0] == earned
+}
+
 test "the game goes on when nothing can be saved" {
   tab = open_tab("/")
   tab.set_storage_full(true)
