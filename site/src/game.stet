@@ -228,11 +228,25 @@ pub fn Game.play(edit self, act: Act) -> Report {
 pub fn Game.after(take self, acts: [Act]) -> Game {
   claim result.deal == old @deal and result.light == old @light
 
-  for act in acts { _ = @play(act) }
+  // No act is skipped, repeated or played out of turn.
+  claim result == (old self).then_each(acts)
+
+  spec start = self
+  for at, act in acts {
+    invariant self == start.then_each(acts[..at])
+
+    _ = @play(act)
+  }
+
   self
 }
 
-// These two are for the lemma below.
+spec fn Game.then_each(self, acts: [Act]) -> Game {
+  latest = acts.last() else return self
+  @then_each(acts[..acts.size - 1]).then(latest)
+}
+
+// These two are only for the claims.
 fn Game.then(take self, act: Act) -> Game {
   _ = @play(act)
   self

@@ -1,3 +1,5 @@
+import random
+import ./rambler { ActCount, random_act }
 import ./terms { Terms }
 
 // Of the sizes 4 and 5, only 5 makes two riddles beside a 3. They are 1 and 4 liters.
@@ -66,4 +68,23 @@ test "by night, the player chalks a size, and only once it's proven" {
   expect game.is_struck(four)
   expect game.play(:chalk(five)) == :chalked(five)
   expect game.chalked_size(1) == 5 and game.moves == 13
+}
+
+test "a game that's played again from its acts is the same game, after each of them" (
+  light: Light,
+  seed: Int,
+  count: ActCount,
+) {
+  dealt = three_and_five(light)
+  var game = copy dealt, acts = List<Act>(), rng = random.new(seed)
+  for _ in 0..count {
+    act = random_act(game, edit rng)
+
+    // Chance alone would seldom repeat an act.
+    for _ in 0..rng.between(1, 2) {
+      _ = game.play(act)
+      acts.push(act)
+      expect dealt.after(acts) == game
+    }
+  }
 }

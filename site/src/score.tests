@@ -90,6 +90,19 @@ test "a hint is still free to hear again after a camel has spat" {
   expect message(tab) == hint and tab.texts(css(".tally")) == ["10 moves"]
 }
 
+test "a wrong ration that's offered twice running costs two moves, even after a reload" {
+  tab = open_tab("/")
+  make(tab, "{opening} +A")
+  for moves in [10, 11] {
+    serve(tab, "Amber", "Zahra")
+    expect message(tab) == "Zahra spits. Amber has 3 liters, and the ration is 4."
+    expect tally(tab) == "{moves} moves"
+  }
+
+  tab.reload()
+  expect tally(tab) == "11 moves"
+}
+
 test "offering an empty jar is free, and the camel doesn't spit" {
   tab = open_tab("/")
   make(tab, opening)
