@@ -35,6 +35,10 @@
   text-anchor: middle;
 }
 
+/* The picture shrinks with the window, and on a phone 360 pixels wide this is still 12 pixels. */
+.name { fill: #35241a; font: 700 33px var(--font-heading); text-anchor: middle }
+.plate { fill: #fffaee; stroke: var(--cloth); stroke-width: 3 }
+
 /* A camel that has had its drink folds its legs and sits down. */
 .folded { opacity: 0 }
 .watered .folded { opacity: 1 }

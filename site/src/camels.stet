@@ -1,6 +1,7 @@
 // A camel's picture. It faces left, with the ground under its belly at the origin.
 import ./game { Camel }
 import ./jars { Liters }
+import ./names { camel_name }
 
 pub view Dromedary(camel: Camel, ration: Liters, is_thirsty: Bool) {
   <g class="camel camel-{camel}" class.watered={not is_thirsty}>
@@ -23,6 +24,11 @@ pub view Dromedary(camel: Camel, ration: Liters, is_thirsty: Bool) {
       <path class="tassels" d="M-23 -93 Q5 -86 36 -93"/>
       <path class="leg far folded" d="M-22 -76 L-50 -69 H-18 M46 -80 L24 -69 H56"/>
       <Head is_thirsty={is_thirsty}/>
+      // The plate is within this camel's button, so a jar that's taken to a name gets to its owner.
+      <g transform="translate(-11 -88)">
+        <rect class="plate" x="-55" y="-20" width="110" height="40" rx="12"/>
+        <text class="name" y="11">{camel_name(camel)}</text>
+      </g>
     </g>
     <g class="wish" transform="translate(-72 -232)">
       <path
