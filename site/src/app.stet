@@ -1,6 +1,7 @@
 // Unmarked Jars at the Well: a pouring riddle in which the jars' sizes have to be deduced first.
 import widgets/dialog
 import widgets/tabs
+import widgets/toasts
 import widgets/tooltips
 import ./book { LedgerBook }
 import ./hand
@@ -28,6 +29,7 @@ view Page() {
       </tabs.Panel>
     </main>
     <dialog.ConfirmDialog/>
+    <toasts.ToastList/>
     <tooltips.Tooltips/>
   </div>
 }

@@ -1,5 +1,6 @@
 // The journey, and the game at the well where the caravan stands.
 import storage
+import widgets/toasts
 import ./game { Act, Game, Report }
 import ./guide
 import ./journey { Journey, Stars, Stop, Visit, stars_for }
@@ -13,7 +14,7 @@ pub data News { report: Report, proved: List<Guess> }
 
 pub var news: News? = none
 
-live saved = storage.slot("journey", Journey {}, on.outside_change: @news = none)
+live saved = storage.slot("journey", Journey {}, on.outside_change: catch_up())
 
 pub live well = @saved.value.at
 pub live stop = Stop { well: @well, visit: @visit }
@@ -32,6 +33,25 @@ pub live message = match @news {
   some(news) =>
     narration.report_text(@game, news.report) + narration.proved_text(@game, news.proved)
   none => narration.situation(@game)
+}
+
+task check_the_save {
+  if not @saved.is_unreadable { return }
+
+  // A screen reader announces what's added to the list of toasts, so that has to be drawn first.
+  await next_draw()
+  tell_of_loss()
+}
+
+// An open tab keeps its journey if the save is damaged, but starts afresh if it's removed.
+fn catch_up() {
+  @news = none
+  if @saved.found is none { tell_of_loss() }
+}
+
+fn tell_of_loss() {
+  text = "Your saved journey couldn't be read, so a new one has begun."
+  toasts.show(text, kind: :error, duration: 0s)
 }
 
 task give_back_stars {
