@@ -61,7 +61,10 @@ view Camp() {
 
 view Message() {
   <p class="message" role="status">
-    if hand.lacks_jar {
+    if session.has_dropped {
+      // Another well or new jars draw the status afresh, and then only an alert is announced.
+      <span role="alert">"Another tab changed the journey, so that wasn't done."</span>
+    } else if hand.lacks_jar {
       "Pick up a jar first, and then choose where to take it."
     } else {
       {session.message}

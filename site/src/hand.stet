@@ -59,6 +59,7 @@ pub fn touch(spot: Spot) {
     (@held, @lacks_jar) = (jar, false)
   } else {
     @lacks_jar = true
+    session.forget_drop()
   }
 }
 

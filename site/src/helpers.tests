@@ -27,6 +27,8 @@ pub const proof_of_five = "+B BA -A BA +B BA -A BA"
 // These prove it too, and leave Zahra's 4 liters in Blue, with Amber empty.
 pub const opening = "+A AB +A AB -B AB +A AB"
 
+pub const not_done = "Another tab changed the journey, so that wasn't done."
+
 pub fn message(tab: BrowserTab) -> Text { tab.texts(css(".message")).join("") }
 pub fn tally(tab: BrowserTab) -> Text { tab.texts(css(".tally")).join("") }
 pub fn holdings(tab: BrowserTab) -> List<Text> { tab.texts(css(".holding")) }

@@ -14,6 +14,10 @@ pub data News { report: Report, proved: List<Guess> }
 
 pub var news: News? = none
 
+// Whether the message is that a gesture was dropped. Unlike the news, this outlasts the other tab's
+// next move, which may come before the player has read it.
+pub var has_dropped = false
+
 live saved = storage.slot("journey", Journey {}, on.outside_change: catch_up())
 
 pub live well = @saved.value.at
@@ -78,6 +82,7 @@ pub fn play(act: Act) -> News? {
     if not save(@stop, latest) { return none }
   }
 
+  @has_dropped = false
   @news = News { report, proved }
   @news
 }
@@ -90,15 +95,21 @@ pub fn toggle_pencil(guess: Guess) {
 
 pub fn travel_to(place: Well) {
   @saved.change(journey => journey.at = place)
+  @has_dropped = false
   @news = none
 }
 
 pub fn begin(shown: Stop, new_seed: Int) {
-  _ = save(shown, Visit { seed: new_seed })
+  if save(shown, Visit { seed: new_seed }) { @has_dropped = false }
   @news = none
 }
 
-// If it's refused, the tab now shows the newer game.
+// Makes way for a message that isn't about an act.
+pub fn forget_drop() { @has_dropped = false }
+
+// If it's refused, the tab now shows the newer game, and says so.
 fn save(shown: Stop, latest: Visit) -> Bool {
-  @saved.change(journey => journey.record(shown, latest))
+  is_recorded = @saved.change(journey => journey.record(shown, latest))
+  if not is_recorded { @has_dropped = true }
+  is_recorded
 }

@@ -50,7 +50,7 @@ test "a tab that slept through another's moves doesn't erase them" {
   make(other, "+B BA -A BA")
   tab.store(:local, "journey", other.stored(:local, "journey") else "", is_heard: false)
   make(tab, "+A")
-  expect holdings(tab) == holdings(other) and helpers.message(tab).starts_with("Amber takes 3")
+  expect holdings(tab) == holdings(other) and helpers.message(tab) == helpers.not_done
   tab.reload()
   expect tab.texts(css(".statement")) == ["B < 6", "B > 3"]
 }

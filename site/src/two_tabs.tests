@@ -1,7 +1,8 @@
-// Whatever one tab has saved, nothing that's done in a tab that hasn't seen it may lose it.
+// Whatever one tab has saved, nothing that's done in a tab that hasn't seen it may lose it. What's
+// dropped for that reason is never dropped in silence.
 import json
-import test_tabs { BrowserTab, open_tab }
-import ./helpers { make, travel_to }
+import test_tabs { BrowserTab, css, open_tab, role, wait }
+import ./helpers { holdings, make, message, not_done, tally, travel_to }
 import ./journey { Journey, Visit }
 import ./ledger { Guess }
 import ./route { Well }
@@ -47,7 +48,7 @@ fn prepare(tab: BrowserTab, gesture: Gesture) -> Text {
   }
 }
 
-test "a gesture that was meant for an older game changes nothing that's saved" {
+test "a gesture that was meant for an older game changes nothing that's saved, and says so" {
   set_time_limit(120s)
   tab = open_tab("/")
   travel_to(tab, "Moon Pool")
@@ -59,4 +60,68 @@ test "a gesture that was meant for an older game changes nothing that's saved" {
   tab.store(:local, "journey", json.encode(newer), is_heard: last_click == "Wipe it")
   tab.click(last_click)
   expect saved_in(tab) == newer
+  expect message(tab) == not_done and tab.texts(role(:alert)) == [not_done]
+}
+
+test "the tab whose wipe was dropped says so, and the one that follows it doesn't" {
+  (first, second) = (open_tab("/"), open_tab("/"))
+  always(
+    () => not second.has_text(css("body"), "Another tab"),
+    () => {
+      make(first, "+B")
+      first.click("Start over")
+      make(second, "BA")
+      first.click("Wipe it")
+      expect message(first) == not_done
+      for tab in [first, second] {
+        expect tally(tab) == "2 moves" and holdings(tab)[0] == "3 liters"
+      }
+
+      make(first, "-A")
+      expect message(first) == "You emptied Amber under the palm."
+      expect tally(first) == "3 moves" and tally(second) == "3 moves"
+    },
+  )
+}
+
+fn change_behind(tab: BrowserTab, change: Change, is_heard: Bool = false) {
+  newer = changed_elsewhere(saved_in(tab), change)
+  tab.store(:local, "journey", json.encode(newer), is_heard: is_heard)
+}
+
+test "word of a dropped gesture replaces any message, and stays until the next" {
+  set_time_limit(120s)
+  tab = open_tab("/")
+  travel_to(tab, "Moon Pool")
+  tab.click("The well")
+  change_behind(tab, :penciled)
+  tab.click("Blue 4")
+  expect message(tab) == not_done
+
+  // None of these has a message of its own.
+  change_behind(tab, :dealt_new_jars, is_heard: true)
+  wait(1m)
+  tab.click("Blue 5")
+  make(tab, "AA")
+  expect message(tab) == not_done
+
+  (clicks, next) = each(
+    ("Empty Amber", "Amber is already empty."),
+    ("The well", "Pick up a jar first"),
+    ("The well,Amber jar", "Amber takes 3 liters."),
+    ("Start over,Wipe it", "Amber takes 3 liters."),
+    ("Lone Palm 0 of 3 stars", "Amber takes 4 liters."),
+  )
+  for target in clicks.split(',') { tab.click(target) }
+  expect message(tab).starts_with(next)
+}
+
+test "a move that couldn't be saved isn't dropped in silence when another tab saves" {
+  tab = open_tab("/")
+  travel_to(tab, "Moon Pool")
+  tab.set_storage_full(true)
+  make(tab, "+B")
+  tab.set_storage_full(false)
+  change_behind(tab, :penciled, is_heard: true)
+  expect tally(tab) == "1 move" and tab.has_text(role(:alert), "couldn't be saved")
 }
