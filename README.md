@@ -20,8 +20,8 @@ Drag a jar, or press it and then press where it should go: the well to fill it, 
 - **Each camel wears its name,** before and after it drinks.
 - **Start over** keeps the jars, and **New jars** deals others. A replay can earn stars, since finding a shorter way is part of the riddle. There's no undo, since a pour can't be unseen.
 - **The browser saves** each well's best stars, and its game as a seed and your acts. The game that you see is what comes of playing all of those acts, in order.
-- **A save that can't be read** starts a new journey, and the page says so until you dismiss the notice. Once the new journey is saved, the old text is kept under "journey.unread", and a reload doesn't bring the notice back.
-- **Two tabs** play one journey. A move, hint, pencil mark, chalk mark or wipe is dropped if another tab has changed the game that it was meant for. The newer game is shown, and the message says that it wasn't done, until the next message. A tab that only follows another's play doesn't say that.
+- **A save that can't be read** starts a new journey, and the page says so until you dismiss the notice. Once the new journey is saved, the old text is kept under "journey.unread", and a reload doesn't bring the notice back. A tab that's already open keeps its journey if the save is damaged, and gives the notice if the save is removed.
+- **Two tabs** play one journey. A move, hint, pencil mark, chalk mark or wipe is dropped if another tab has changed the game that it was meant for. The newer game is shown, and the message says that it wasn't done, until this tab has another message. A pencil mark has none, and nor does the other tab's next move. A tab that only follows another's play doesn't say that, though it puts down any jar in hand.
 
 **A limit:** a browser that's killed can lose its last minute of play.
 
@@ -42,10 +42,12 @@ Sizes and amounts are whole numbers, by their types. These are **proved**:
 | The game gives out a size only when the pours leave no other. By day it's chalked at once. By night it's chalked when you name it, and it stays chalked. | game.stet |
 | The real size is never struck. By day, every size that contradicts the pours is struck. By night, such a size is struck just when you've been told that it's wrong, or have chalked its jar. Each struck size has a line that ruled it out. | game.stet |
 | Each act costs one move or none, as listed above. A hint about one position is paid for once. | game.stet |
+| Offering an empty jar never changes the game or its count of moves. | game.stet |
+| A game that's played again from a list of acts is what comes of playing each of them once, in order. | game.stet |
 | From any position, every size can still be deduced, every ration measured and the game won. | plodder.stet, deal.stet |
 | If two games differ only in their real sizes, the same jars are empty and full, the same sizes are chalked and struck, and the guide gives the same hint. Only a pour that shifts water can get a different answer. | secrecy.stet |
 | The guide never advises a chalk mark or an offer that would be refused. | guide.stet |
-| A win earns the stars listed above for its moves and par. A game is recorded just when the caravan's well and its saved game are the ones that the caller says it showed. That never lowers any well's stars, and changes no other well. | journey.stet |
+| A win earns the stars listed above for its moves and par. A game is recorded just when the caravan's well and its saved game are the ones that the caller says it showed. That never lowers any well's stars, and changes no other well. Giving stars back never lowers them, and changes nothing else. | journey.stet |
 | The seed that's chosen for New jars deals other sizes. | route.stet |
 
 **Where the proofs stop:**
@@ -63,11 +65,13 @@ These are **only tested**:
 - A deal passes that check, no two of its camels have the same ration, and each well's first seed deals what it always has.
 - Par, and that nothing can be played after a win.
 - How statements and amounts are written out. Generated ones are read back, and worked out as a reader would.
-- That a saved game is played again as it was, and that the page shows it truly. readback.tests compares the jars, the tags, the ledger, the rations and the count of moves with a plain model, after each act of one whole game at each well.
-- That no gesture in a tab that has fallen behind changes a saved game. two_tabs.tests tries each way of saving.
+- That the page saves each act that changes the game, has all the saved acts played again, and shows the result truly. readback.tests compares the jars, the tags, the ledger, the rations and the count of moves with a plain model, after each act of one whole game at each well.
+- That no gesture in a tab that has fallen behind changes a saved game, and that the tab says so. two_tabs.tests tries each way of saving.
+- That a lost save is announced, and which stars an older save is owed, by examples.
+- That the camels' names cover no ration, jar or other name, at each well, at 1280 by 800 and 360 by 740.
 - The page's sentences, that its message stays in sight, tapping, dragging, the keys, saving and playing in two tabs, by examples.
 
-No test listens to the sounds or watches the animations.
+No test listens to the sounds or to a screen reader, or watches the animations.
 
 ## The code
 
@@ -77,4 +81,4 @@ model.tests is the plain model, and `Game.ruling` restates the rules for the cla
 
 A game is saved as its seed and its acts. So a change to deal.stet, to the order of the search in recipes.stet, to a row of route.stet or to Stet's `random` can change the jars or rations in games that are already saved. route.tests pins each well's first deal, to give warning of that.
 
-The page uses Stet's look, icons, tabs, dialogs, tooltips and shortcuts. It leaves out extra/data_table, since the ledger is a log in one fixed order, with nothing to sort or filter. It also leaves out toasts, since a pour's result has to stay up while you think.
+The page uses Stet's look, icons, tabs, dialogs, toasts, tooltips and shortcuts. It leaves out extra/data_table, since the ledger is a log in one fixed order, with nothing to sort or filter. Only a lost save gets a toast, since a pour's result has to stay up while you think.
