@@ -21,11 +21,21 @@ Drag a jar, or press it and then press where it should go: the well to fill it, 
 - **Start over** keeps the jars, and **New jars** deals others. A replay can earn stars, since finding a shorter way is part of the riddle. There's no undo, since a pour can't be unseen.
 - **The browser saves** each well's best stars, and its game as a seed and your acts. The game that you see is what comes of playing all of those acts, in order.
 - **A save that can't be read** starts a new journey, and the page says so until you dismiss the notice. Once the new journey is saved, the old text is kept under "journey.unread", and a reload doesn't bring the notice back. A tab that's already open keeps its journey if the save is damaged, and gives the notice if the save is removed.
-- **Two tabs** play one journey. A move, hint, pencil mark, chalk mark or wipe is dropped if another tab has changed the game that it was meant for. The newer game is shown, and the message says that it wasn't done, until this tab has another message. A pencil mark has none, and nor does the other tab's next move. A tab that only follows another's play doesn't say that, though it puts down any jar in hand.
+- **Two tabs** play one journey. A move, hint, pencil mark, supposition, chalk mark or wipe is dropped if another tab has changed the game that it was meant for. The newer game is shown, and the message says that it wasn't done, until this tab has another message. A pencil mark or a supposition has none, and nor does the other tab's next move. A tab that only follows another's play doesn't say that, though it puts down any jar in hand.
 
 **A limit:** a browser that's killed can lose its last minute of play.
 
 The brief left these open. A tie is reported as one, and two unknown jars may be the same size. No camel drinks until every jar is chalked. A guess that's right but unproven is refused. The ledger draws no conclusion from a camel's ration, though you may.
+
+## The slate
+
+Every well has a slate to reckon on, by day and by night, until every size is chalked.
+
+- **Its clues** start as the ledger's lines that aren't "Nothing new". Oldest first, each is dropped if it follows from the others that are left, the well's range and the chalked sizes. The rest are shown oldest first, with their pours' numbers. With the range and the chalk, they allow just the sets of sizes that the pours allow, and none can be spared.
+- **A clue is written** with the chalked sizes put in, while a size that's only proven stays a letter. It's divided by the greatest factor that its letters share, and rounded so that the same whole numbers fit: `2B > 15` becomes `B > 7`. Letters keep their side, unless only the right has any. There's one plain number at most, last on the side where it's positive.
+- **You can suppose** one size for each unchalked jar, even one that's struck or penciled out. "Rub out" takes them all back. Beside each clue that names a supposed jar is "holds" if it's true whatever its other letters are, "fails" if it's true for none of them, or else what's left of it. Each clue is judged alone, against the whole range, so clues can all hold for sizes that aren't the real ones. None fails while all that you suppose is real.
+- **Supposing is free,** and changes neither the game, the message nor which clues are shown. Supposed sizes are saved for each well, as pencil marks are. Chalking a jar ends its supposition, and Start over and New jars end them all.
+- **With up to five clues,** the whole slate and the whole picture are in sight together: at 1280 by 800 without scrolling, and at 360 by 740 once you've scrolled to them.
 
 ## The rules that it keeps
 
