@@ -1,5 +1,6 @@
 // Writes the ledger's algebra as a person would, with a letter for each size that isn't known.
 import ./algebra { Amount, Statement }
+import ./clue { Clue }
 import ./jars { Liters, Outcome }
 import ./names { glaze }
 
@@ -50,10 +51,20 @@ table sign(outcome: Outcome, is_reversed: Bool) -> Str {
 
 // Gives text such as "B > 6", or none for a statement that's about no unknown jar.
 pub fn statement_text(statement: Statement, smallest: Liters) -> Text? {
-  parts = split(statement.excess, [smallest, none, none, none])
+  comparison_text(split(statement.excess, [smallest, none, none, none]), statement.outcome)
+}
+
+// The same for a clue. One that has no letters is plainly true or false, so the slate never shows
+// it.
+pub fn clue_text(clue: Clue) -> Text {
+  parts = Parts { ..split(clue.letters, [none, none, none, none]), number: clue.number }
+  comparison_text(parts, clue.outcome) else panic("a clue that's shown has a letter")
+}
+
+fn comparison_text(parts: Parts, outcome: Outcome) -> Text? {
   (left, right) = (sum_text(parts.positive()), sum_text(parts.negative()))
-  if not parts.added.is_empty() { return "{left} {sign(statement.outcome, false)} {right}" }
-  if not parts.taken.is_empty() { return "{right} {sign(statement.outcome, true)} {left}" }
+  if not parts.added.is_empty() { return "{left} {sign(outcome, false)} {right}" }
+  if not parts.taken.is_empty() { return "{right} {sign(outcome, true)} {left}" }
   none
 }
 

@@ -1,0 +1,81 @@
+// A statement as the slate has it: with some sizes put in, and in its lowest terms.
+import ./algebra { Amount, Statement }
+import ./jars { Liters, Outcome, Sizes, max_jars }
+
+// A size for some of the jars, such as those that are chalked or those that are supposed.
+pub type SomeSizes = [Liters?; max_jars]
+
+pub fn agrees(sizes: Sizes, given: SomeSizes) -> Bool {
+  claim result == every jar in 0..max_jars { given[jar] is none or given[jar] == sizes[jar] }
+
+  for jar, size in sizes {
+    if given[jar] is some(other) and other != size { return false }
+  }
+
+  true
+}
+
+// As in a Statement, the outcome says whether `letters` plus `number` is below zero, above it or
+// exactly zero.
+pub data Clue { letters: Amount, number: Int, outcome: Outcome }
+
+pub spec fn Clue.holds_for(self, sizes: Sizes) -> Bool {
+  total = @letters.value(sizes) + @number
+  @outcome == if total < 0 { :ran_dry } else if total > 0 { :brimmed } else { :both }
+}
+
+pub fn Clue.is_true_of(self, sizes: Sizes) -> Bool {
+  claim result == @holds_for(sizes)
+
+  total = @letters.liters(sizes) + @number
+  match @outcome {
+    :ran_dry => total < 0
+    :brimmed => total > 0
+    :both => total == 0
+  }
+}
+
+pub fn Clue.new(statement: Statement, chalked: SomeSizes) -> Clue {
+  claim every sizes: Sizes {
+    if agrees(sizes, chalked) { result.holds_for(sizes) == statement.holds_for(sizes) }
+  }
+
+  Clue { letters: statement.excess, number: 0, outcome: statement.outcome }.put_in(chalked)
+    .reduced()
+}
+
+fn Clue.put_in(self, given: SomeSizes) -> Clue {
+  claim every sizes: Sizes {
+    if agrees(sizes, given) { result.holds_for(sizes) == @holds_for(sizes) }
+  }
+
+  claim every jar, times in result.letters.times {
+    times == if given[jar] is none { @letters.times[jar] } else { 0 }
+  }
+
+  var clue = self
+  for jar in 0..max_jars {
+    size = given[jar] else continue
+    clue.number += @letters.times[jar] * size
+    clue.letters.times[jar] = 0
+  }
+
+  clue
+}
+
+// Divides by the greatest factor that the letters share.
+fn Clue.reduced(self) -> Clue {
+  // However it's rounded, just the same whole numbers fit.
+  claim every sizes: Sizes { result.holds_for(sizes) == @holds_for(sizes) }
+
+  [a, b, c, d] = @letters.times
+  factor = a.gcd(b).gcd(c).gcd(d)
+
+  // No whole number fits 2B = 15, and any rounding would let one.
+  if factor == 0 or (@outcome == :both and @number % factor != 0) { return self }
+  Clue {
+    letters: Amount { times: [a / factor, b / factor, c / factor, d / factor] },
+    number: if @outcome == :brimmed { @number.ceil_div(factor) } else { @number.floor_div(factor) },
+    outcome: @outcome,
+  }
+}
