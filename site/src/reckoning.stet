@@ -1,0 +1,59 @@
+// Which clues are on the slate. Like the ledger, it's never shown a size that isn't chalked.
+import ./clue { Clue, SomeSizes, agrees }
+import ./game { Game }
+import ./jars { Sizes }
+import ./ledger { Ledger, explains }
+
+// A clue, and the number from 1 of the pour that gave it.
+pub data Row { key pour: Int, clue: Clue }
+
+pub fn chalked_sizes(game: Game) -> SomeSizes {
+  [game.chalked_size(0), game.chalked_size(1), game.chalked_size(2), game.chalked_size(3)]
+}
+
+pub spec fn all_hold(rows: [Row], sizes: Sizes) -> Bool {
+  every row in rows { row.clue.holds_for(sizes) }
+}
+
+pub fn slate_rows(ledger: Ledger, chalked: SomeSizes) -> List<Row> {
+  // Within the range and the chalk, the clues allow exactly the sizes that the pours do.
+  claim every sizes: Sizes {
+    if ledger.terms.allows(sizes) and agrees(sizes, chalked) {
+      all_hold(result, sizes) == explains(sizes, ledger.seen)
+    }
+  }
+
+  sets = ledger.terms.every_set().filter(sizes => agrees(sizes, chalked))
+  without_spares(news_rows(ledger, chalked), sets)
+}
+
+fn news_rows(ledger: Ledger, chalked: SomeSizes) -> List<Row> {
+  var rows = List<Row>()
+  for at, line in ledger.lines {
+    if line.is_news {
+      rows.push(Row { pour: at + 1, clue: Clue(line.statement, chalked) })
+    }
+  }
+
+  rows
+}
+
+// Drops, in order, each row that follows from the others that haven't been dropped.
+fn without_spares(rows: [Row], sets: [Sizes]) -> List<Row> {
+  var kept = List<Row>()
+  for at, row in rows {
+    later = rows[at + 1..]
+    is_needed = sets.any(
+      sizes => not row.clue.is_true_of(sizes) and allow(later, sizes) and allow(kept, sizes)
+    )
+    if is_needed { kept.push(row) }
+  }
+
+  kept
+}
+
+fn allow(rows: [Row], sizes: Sizes) -> Bool {
+  claim result == all_hold(rows, sizes)
+
+  rows.all(row => row.clue.is_true_of(sizes))
+}

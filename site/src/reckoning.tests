@@ -1,0 +1,56 @@
+import random
+import ./guide
+import ./notation { clue_text, statement_text }
+import ./paper { Written, clues_on_paper, sets_with }
+import ./rambler { ActCount, random_act }
+import ./reader { reads_true }
+import ./route { Well }
+
+fn slate_of(game: Game) -> List<Written> {
+  rows = slate_rows(game.ledger, chalked_sizes(game))
+  rows.map(row => Written { pour: row.pour, text: clue_text(row.clue) })
+}
+
+fn news_in(ledger: Ledger) -> List<Written> {
+  var news = List<Written>()
+  for at, line in ledger.lines {
+    if not line.is_news { continue }
+    text = statement_text(line.statement, ledger.terms.smallest) else panic("news has a letter")
+    news.push(Written { pour: at + 1, text })
+  }
+
+  news
+}
+
+// Every third act is the guide's, so that sizes get chalked. It stops short of chalking the last.
+fn unsolved_game(well: Well, seed: Int, acts: ActCount) -> Game {
+  var game = well.deal(seed), rng = random.new(seed)
+  for at in 0..acts {
+    hint = if at % 3 == 2 { guide.advice(game) } else { none }
+    next = game.after([hint else random_act(game, edit rng)])
+    if next.known_jars() is not none { break }
+    game = next
+  }
+
+  game
+}
+
+test "four of the guide's fourteen lines at the Well of Stars are enough" {
+  var game = Well.stars.deal(Well.stars.first_seed)
+  while guide.advice(game) is some(:move(move)) { _ = game.play(:move(move)) }
+  expect game.ledger.lines.size == 14 and slate_of(game).size == 4
+}
+
+test "the slate has the clues that paper would, and they allow just what the pours do" (
+  well: Well,
+  seed: Int,
+  acts: ActCount,
+) {
+  set_time_limit(120s)
+  game = unsolved_game(well, seed, acts)
+  (clues, chalked) = (slate_of(game), chalked_sizes(game))
+  expect clues == clues_on_paper(well, news_in(game.ledger), chalked)
+  allowed =
+    sets_with(well, chalked).filter(sizes => clues.all(clue => reads_true(clue.text, sizes)))
+  expect allowed == game.ledger.possible
+}
