@@ -4,8 +4,7 @@ hgroup p { margin: 0; color: var(--muted-foreground); font: italic clamp(0.85rem
 h1 { margin: 0; font-size: clamp(1.25rem, 4vw, 1.7rem) }
 
 .panel { margin: 0; padding: 0 }
-.camp, .yard { display: flex; flex-direction: column; gap: 0.5rem }
-.desk { display: grid; grid-template: auto minmax(0, 1fr) / minmax(0, 1fr); gap: 0.5rem }
+.camp, .yard, .desk { display: flex; flex-direction: column; gap: 0.5rem }
 
 /* The message stays in sight as the page scrolls. There's always room for the longest, so that the
    jars don't jump under the pointer. */
@@ -29,9 +28,7 @@ h1 { margin: 0; font-size: clamp(1.25rem, 4vw, 1.7rem) }
 
 @media (width >= 60rem) {
   .camp { display: grid; grid-template-columns: minmax(0, 1fr) 26rem; gap: 1.2rem }
-
-  /* The yard sets the height, and the ledger scrolls within it. */
-  .desk { contain: size; min-height: 37rem }
+  .desk { min-height: 37rem }
 }
 
 @media (width < 40rem) {

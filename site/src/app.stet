@@ -10,6 +10,7 @@ import ./keys
 import ./scene { Scene }
 import ./score { Farewell, ScoreBar }
 import ./session
+import ./slate { Slate }
 import ./sound { SoundSwitch }
 import ./tags { JarTags }
 import ./trail { Trail }
@@ -54,6 +55,7 @@ view Camp() {
     </div>
     <div class="desk">
       <ScoreBar/>
+      if session.game.known_jars() is none { <Slate game={session.game}/> }
       <LedgerBook game={session.game}/>
     </div>
   </div>

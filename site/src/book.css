@@ -45,3 +45,8 @@ b { color: var(--ink) }
 @media (width < 60rem) {
   ol { flex: none; max-height: 20rem }
 }
+
+/* The ledger scrolls within the height that's left beside the yard, but a long slate can't crush it. */
+@media (width >= 60rem) {
+  .book { flex: 1; contain: size; min-height: 25rem }
+}
