@@ -1,6 +1,7 @@
 // A statement as the slate has it: with some sizes put in, and in its lowest terms.
 import ./algebra { Amount, Statement }
 import ./jars { Liters, Outcome, Sizes, max_jars }
+import ./terms { Terms }
 
 // A size for some of the jars, such as those that are chalked or those that are supposed.
 pub type SomeSizes = [Liters?; max_jars]
@@ -13,6 +14,14 @@ pub fn agrees(sizes: Sizes, given: SomeSizes) -> Bool {
   }
 
   true
+}
+
+pub fn sets_in_range(terms: Terms, given: SomeSizes) -> List<Sizes> {
+  claim every sizes: Sizes {
+    result.has(sizes) == (terms.allows(sizes) and agrees(sizes, given))
+  }
+
+  terms.every_set().filter(sizes => agrees(sizes, given))
 }
 
 // As in a Statement, the outcome says whether `letters` plus `number` is below zero, above it or
@@ -78,4 +87,39 @@ fn Clue.reduced(self) -> Clue {
     number: if @outcome == :brimmed { @number.ceil_div(factor) } else { @number.floor_div(factor) },
     outcome: @outcome,
   }
+}
+
+pub type Verdict = holding | failing | leaving(Clue)
+
+// What comes of this clue alone, if the supposed sizes are right.
+pub fn Clue.verdict(self, terms: Terms, supposed: SomeSizes) -> Verdict? {
+  claim (result is none)
+    == every jar in 0..max_jars { supposed[jar] is none or @letters.times[jar] == 0 }
+
+  spec can_hold = any sizes: Sizes {
+    terms.allows(sizes) and agrees(sizes, supposed) and @holds_for(sizes)
+  }
+
+  spec can_fail = any sizes: Sizes {
+    terms.allows(sizes) and agrees(sizes, supposed) and not @holds_for(sizes)
+  }
+
+  claim match result {
+    none => true
+    some(:holding) => can_hold and not can_fail
+    some(:failing) => not can_hold
+    some(:leaving(_)) => can_hold and can_fail
+  }
+
+  claim if result is some(:leaving(rest)) {
+    every sizes: Sizes {
+      if agrees(sizes, supposed) { rest.holds_for(sizes) == @holds_for(sizes) }
+    }
+  }
+
+  left = @put_in(supposed)
+  if left.letters == @letters { return none }
+  sets = sets_in_range(terms, supposed)
+  if not sets.any(sizes => @is_true_of(sizes)) { return :failing }
+  if sets.all(sizes => @is_true_of(sizes)) { :holding } else { :leaving(left.reduced()) }
 }

@@ -1,4 +1,4 @@
-import ./notation { clue_text }
+import ./notation { clue_text, verdict_text }
 import ./reader { reads_true }
 
 // Amber takes 3.
@@ -27,6 +27,26 @@ test "a chalked size joins the number, and the clue is turned round if that empt
   expect written([-1, 1, 1, -1], :ran_dry, blue: 11) == "C + 8 < D"
   expect written([1, -1, 1, -1], :ran_dry, blue: 11) == "C < D + 8"
   expect written([0, 1, 0, -2], :ran_dry, blue: 11) == "D > 5"
+}
+
+// Amber takes 3, and each of the others from 4 to 10.
+fn judged(times: [Int; 4], outcome: Outcome, blue: Liters) -> Text? {
+  clue = Clue(Statement { excess: Amount { times }, outcome }, [3, none, none, none])
+  terms = Terms { jar_count: 4, smallest: 3, largest: 10 }
+  verdict_text(try clue.verdict(terms, [none, blue, none, none]))
+}
+
+test "a clue is judged against the whole range, up to its very ends" {
+  expect judged([0, 1, -1, 0], :brimmed, 4) == "fails"
+  expect judged([0, 1, -1, 0], :brimmed, 5) == "C < 5"
+  expect judged([1, 1, -1, 0], :brimmed, 7) == "C < 10"
+  expect judged([1, 1, -1, 0], :brimmed, 8) == "holds"
+  expect judged([0, 0, -1, 1], :brimmed, 8) is none
+}
+
+test "an equation fails if only a fraction would fit" {
+  expect judged([1, 1, -2, 0], :both, 7) == "C = 5"
+  expect judged([1, 1, -2, 0], :both, 8) == "fails"
 }
 
 type Few = Int where -6 <= it <= 6

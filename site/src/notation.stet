@@ -1,6 +1,6 @@
 // Writes the ledger's algebra as a person would, with a letter for each size that isn't known.
 import ./algebra { Amount, Statement }
-import ./clue { Clue }
+import ./clue { Clue, Verdict }
 import ./jars { Liters, Outcome }
 import ./names { glaze }
 
@@ -59,6 +59,14 @@ pub fn statement_text(statement: Statement, smallest: Liters) -> Text? {
 pub fn clue_text(clue: Clue) -> Text {
   parts = Parts { ..split(clue.letters, [none, none, none, none]), number: clue.number }
   comparison_text(parts, clue.outcome) else panic("a clue that's shown has a letter")
+}
+
+pub fn verdict_text(verdict: Verdict) -> Text {
+  match verdict {
+    :holding => "holds"
+    :failing => "fails"
+    :leaving(rest) => clue_text(rest)
+  }
 }
 
 fn comparison_text(parts: Parts, outcome: Outcome) -> Text? {

@@ -41,6 +41,17 @@ pub fn clues_on_paper(well: Well, news: [Written], chalked: [Liters?]) -> List<W
   clues
 }
 
+// What goes beside a clue, which may be nothing.
+pub fn verdict_on_paper(well: Well, clue: Str, supposed: [Liters?]) -> Text {
+  if not [1, 2, 3].any(jar => supposed[jar] is not none and clue.contains(letters[jar])) {
+    return ""
+  }
+
+  truths = sets_with(well, supposed).map(sizes => reads_true(clue, sizes))
+  if not truths.has(false) { return "holds" }
+  if not truths.has(true) { "fails" } else { rewritten(clue, supposed) }
+}
+
 const letters: List<Text> = ["A", "B", "C", "D"]
 
 // How far the left side is above the right.

@@ -1,5 +1,5 @@
 // Which clues are on the slate. Like the ledger, it's never shown a size that isn't chalked.
-import ./clue { Clue, SomeSizes, agrees }
+import ./clue { Clue, SomeSizes, agrees, sets_in_range }
 import ./game { Game }
 import ./jars { Sizes }
 import ./ledger { Ledger, explains }
@@ -23,8 +23,7 @@ pub fn slate_rows(ledger: Ledger, chalked: SomeSizes) -> List<Row> {
     }
   }
 
-  sets = ledger.terms.every_set().filter(sizes => agrees(sizes, chalked))
-  without_spares(news_rows(ledger, chalked), sets)
+  without_spares(news_rows(ledger, chalked), sets_in_range(ledger.terms, chalked))
 }
 
 fn news_rows(ledger: Ledger, chalked: SomeSizes) -> List<Row> {

@@ -1,7 +1,8 @@
 import random
+import ./deal { Deal }
 import ./guide
-import ./notation { clue_text, statement_text }
-import ./paper { Written, clues_on_paper, sets_with }
+import ./notation { clue_text, statement_text, verdict_text }
+import ./paper { Written, clues_on_paper, sets_with, verdict_on_paper }
 import ./rambler { ActCount, random_act }
 import ./reader { reads_true }
 import ./route { Well }
@@ -53,4 +54,31 @@ test "the slate has the clues that paper would, and they allow just what the pou
   allowed =
     sets_with(well, chalked).filter(sizes => clues.all(clue => reads_true(clue.text, sizes)))
   expect allowed == game.ledger.possible
+}
+
+test "each verdict is the one that paper would give, and no real size makes a clue fail" (
+  well: Well,
+  seed: Int,
+  acts: ActCount,
+) {
+  set_time_limit(120s)
+  game = unsolved_game(well, seed, acts)
+  (terms, chalked) = (game.ledger.terms, chalked_sizes(game))
+  (real, rows) = (Deal(terms, well.camels, seed).sizes, slate_rows(game.ledger, chalked))
+  var supposed: SomeSizes = [none, none, none, none], rng = random.new(seed)
+  for _ in 0..12 {
+    jar = rng.between(1, well.jar_count - 1)
+    if chalked[jar] is not none { continue }
+    supposed[jar] = match rng.below(4) {
+      0 => none
+      1 => real[jar]
+      else => rng.between(terms.least(jar), terms.most(jar))
+    }
+
+    for row in rows {
+      beside = row.clue.verdict(terms, supposed).map(verdict => verdict_text(verdict)) else ""
+      expect beside == verdict_on_paper(well, clue_text(row.clue), supposed)
+      expect beside != "fails" or not agrees(real, supposed)
+    }
+  }
 }
