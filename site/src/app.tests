@@ -116,7 +116,7 @@ test "in any window, the message is in sight of every control, and doesn't cover
   travel_to(tab, "Moon Pool")
   make(tab, "+B BA")
   tab.focus("Amber jar")
-  steps = tab.count(css("main button")) - 1
+  steps = tab.count(css("main button, main select")) - 1
   for keys in ["tab", "shift+tab"] {
     for _ in 0..steps {
       tab.press(keys)

@@ -48,5 +48,5 @@ b { color: var(--ink) }
 
 /* The ledger scrolls within the height that's left beside the yard, but a long slate can't crush it. */
 @media (width >= 60rem) {
-  .book { flex: 1; contain: size; min-height: 25rem }
+  .book { flex: 1; contain: size; min-height: 24rem }
 }

@@ -5,6 +5,7 @@ import ./terms { Terms }
 
 // A size for some of the jars, such as those that are chalked or those that are supposed.
 pub type SomeSizes = [Liters?; max_jars]
+pub const no_sizes: SomeSizes = [none, none, none, none]
 
 pub fn agrees(sizes: Sizes, given: SomeSizes) -> Bool {
   claim result == every jar in 0..max_jars { given[jar] is none or given[jar] == sizes[jar] }

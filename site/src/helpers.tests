@@ -44,3 +44,17 @@ pub fn win_first_well(tab: BrowserTab) {
   make(tab, "{proof_of_five} AB")
   serve(tab, "Blue", "Zahra")
 }
+
+// A size of "?" takes the supposed one back.
+pub fn suppose(tab: BrowserTab, jar: Str, size: Str) { tab.type("Suppose a size for {jar}", size) }
+
+// What the slate shows as supposed, such as "C 16, D 8".
+pub fn suppositions(tab: BrowserTab) -> Text {
+  var shown = List<Text>()
+  for letter in tab.texts(css(".slate label > span")) {
+    size = tab.value("Suppose a size for {jar_called(letter[0])}")
+    if size != "" { shown.push("{letter} {size}") }
+  }
+
+  shown.join(", ")
+}

@@ -1,6 +1,7 @@
 // What's saved between visits. A game is kept as its seed and its acts, and is played again from
 // those, so no saved text can make one that breaks the rules.
 import json { Json }
+import ./clue { SomeSizes, no_sizes }
 import ./game { Act }
 import ./guide
 import ./ledger { Guess }
@@ -9,7 +10,7 @@ import ./route { Well }
 pub type Stars = Int where 0 <= it <= 3
 
 // `stars` is the best that has been earned at the well, with any jars.
-pub data Visit { seed: Int, acts: List<Act> = [], penciled: List<Guess> = [], stars: Stars = 0 }
+pub data Visit { seed: Int, acts: List<Act> = [], penciled: List<Guess> = [], supposed: SomeSizes = no_sizes, stars: Stars = 0 }
 pub data Journey { at: Well = :gate, visits: Map<Well, Visit> = Map() }
 pub Journey is Json
 

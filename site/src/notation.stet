@@ -1,6 +1,6 @@
 // Writes the ledger's algebra as a person would, with a letter for each size that isn't known.
 import ./algebra { Amount, Statement }
-import ./clue { Clue, Verdict }
+import ./clue { Clue, Verdict, no_sizes }
 import ./jars { Liters, Outcome }
 import ./names { glaze }
 
@@ -57,7 +57,7 @@ pub fn statement_text(statement: Statement, smallest: Liters) -> Text? {
 // The same for a clue. One that has no letters is plainly true or false, so the slate never shows
 // it.
 pub fn clue_text(clue: Clue) -> Text {
-  parts = Parts { ..split(clue.letters, [none, none, none, none]), number: clue.number }
+  parts = Parts { ..split(clue.letters, no_sizes), number: clue.number }
   comparison_text(parts, clue.outcome) else panic("a clue that's shown has a letter")
 }
 

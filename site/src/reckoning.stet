@@ -1,7 +1,7 @@
 // Which clues are on the slate. Like the ledger, it's never shown a size that isn't chalked.
-import ./clue { Clue, SomeSizes, agrees, sets_in_range }
+import ./clue { Clue, SomeSizes, agrees, no_sizes, sets_in_range }
 import ./game { Game }
-import ./jars { Sizes }
+import ./jars { Sizes, max_jars }
 import ./ledger { Ledger, explains }
 
 // A clue, and the number from 1 of the pour that gave it.
@@ -9,6 +9,26 @@ pub data Row { key pour: Int, clue: Clue }
 
 pub fn chalked_sizes(game: Game) -> SomeSizes {
   [game.chalked_size(0), game.chalked_size(1), game.chalked_size(2), game.chalked_size(3)]
+}
+
+// Chalk stays on, so a supposition that it has ended needn't be taken out of the save.
+pub fn still_supposed(game: Game, saved: SomeSizes) -> SomeSizes {
+  // Any size in range stays supposed until its own jar is chalked.
+  claim every jar in 0..max_jars {
+    is_in_range = saved[jar] is some(size) and game.ledger.terms.choices(jar).has(size)
+    result[jar] == if is_in_range and game.chalked_size(jar) is none { saved[jar] } else { none }
+  }
+
+  terms = game.ledger.terms
+  var supposed = no_sizes
+  for jar in 0..max_jars {
+    size = saved[jar] else continue
+    if game.chalked_size(jar) is none and terms.least(jar) <= size <= terms.most(jar) {
+      supposed[jar] = size
+    }
+  }
+
+  supposed
 }
 
 pub spec fn all_hold(rows: [Row], sizes: Sizes) -> Bool {

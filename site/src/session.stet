@@ -1,12 +1,15 @@
 // The journey, and the game at the well where the caravan stands.
 import storage
 import widgets/toasts
+import ./clue { no_sizes }
 import ./game { Act, Game, Report }
 import ./guide
+import ./jars { Jar, Liters }
 import ./journey { Journey, Stars, Stop, Visit, stars_for }
 import ./layout { Layout }
 import ./ledger { Guess }
 import ./narration
+import ./reckoning { still_supposed }
 import ./route { Well }
 
 // What came of the latest act, with the sizes that it got chalked.
@@ -24,7 +27,8 @@ pub live well = @saved.value.at
 pub live stop = Stop { well: @well, visit: @visit }
 pub live seed = @visit.seed
 pub live penciled = @visit.penciled
-pub live has_begun = @game.moves > 0 or not @penciled.is_empty()
+pub live supposed = still_supposed(@game, @visit.supposed)
+pub live has_begun = @game.moves > 0 or not @penciled.is_empty() or @supposed != no_sizes
 pub live game = @dealt.after(@visit.acts)
 pub live par = guide.par(@dealt)
 pub live stars = stars_of(@game)
@@ -92,6 +96,15 @@ pub fn toggle_pencil(guess: Guess) {
   marks = if @penciled.has(guess) { others } else { others + [guess] }
   _ = save(@stop, Visit { ..@visit, penciled: marks })
 }
+
+// With none, this takes the jar's supposed size back.
+pub fn suppose(jar: Jar, size: Liters?) {
+  var sizes = @supposed
+  sizes[jar] = size
+  _ = save(@stop, Visit { ..@visit, supposed: sizes })
+}
+
+pub fn rub_out() { _ = save(@stop, Visit { ..@visit, supposed: no_sizes }) }
 
 pub fn travel_to(place: Well) {
   @saved.change(journey => journey.at = place)

@@ -1,5 +1,5 @@
 import test_tabs { BrowserTab, css, open_tab, role }
-import ./helpers { make, travel_to }
+import ./helpers { holdings, make, message, suppose, suppositions, tally, travel_to }
 
 with test_tabs
 
@@ -15,6 +15,13 @@ fn at_well(well: Str, moves: Str) -> BrowserTab {
 // Each clue, as a screen reader has it.
 fn clues(tab: BrowserTab) -> List<Text> { tab.texts(css(".slate li")) }
 
+fn verdicts(tab: BrowserTab) -> List<Text> {
+  List.filled_by(
+    clues(tab).size,
+    at => tab.texts(css(".slate li:nth-child({at + 1}) .beside")).join(""),
+  )
+}
+
 fn latest_line(tab: BrowserTab) -> Text { tab.texts(css(".statement"))[0] }
 
 fn chalk_blue(tab: BrowserTab, size: Int) {
@@ -28,9 +35,14 @@ test "a sharper clue replaces an older one, and the slate goes with the last cha
   expect tab.is_visible(nothing_yet) and clues(tab).is_empty()
   make(tab, "+A AB +A AB -B AB +A AB")
   expect clues(tab) == ["Pour 2: B > 6", "Pour 3: B < 9"] and not tab.is_visible(nothing_yet)
+  suppose(tab, "Blue", "9")
+  expect verdicts(tab) == ["holds", "fails"]
+  suppose(tab, "Blue", "7")
+  expect verdicts(tab) == ["holds", "holds"]
   make(tab, "+A AB")
   expect latest_line(tab) == "2B > 15"
-  expect clues(tab) == ["Pour 3: B < 9", "Pour 6: B > 7"]
+  expect clues(tab) == ["Pour 3: B < 9 holds", "Pour 6: B > 7 fails"]
+  expect tally(tab) == "12 moves" and tab.count(css(".struck, .penciled, .chalked")) == 0
   expect tab.count(role(:region, "Slate")) == 1
   chalk_blue(tab, 8)
   expect tab.count(role(:region, "Slate")) == 0
@@ -44,14 +56,114 @@ test "a size that the player chalks is put into the clues" {
   expect latest_line(tab) == "2B = 2C + 4" and clues(tab) == ["Pour 4: B = C + 2"]
   make(tab, "AB +A AB +A AB BA -C BC")
   expect clues(tab) == ["Pour 4: B = C + 2", "Pour 7: B < 12", "Pour 9: C > 8"]
+  suppose(tab, "Blue", "12")
+  suppose(tab, "Coral", "10")
+  expect verdicts(tab) == ["holds", "fails", "holds"]
   chalk_blue(tab, 11)
-  expect clues(tab) == ["Pour 4: C = 9"]
+  expect suppositions(tab) == "C 10" and tab.count(css("select")) == 1
+  expect clues(tab) == ["Pour 4: C = 9 fails"] and tally(tab) == "15 moves"
 }
 
 test "so is a size that a pour chalks by day" {
   tab = at_well("Salt Flats", "+B BC +A AC")
   expect clues(tab) == ["Pour 2: B + 3 < C"]
+  suppose(tab, "Blue", "5")
+  expect clues(tab) == ["Pour 2: B + 3 < C leaves C > 8"]
   make(tab, "+B BA BC")
   expect latest_line(tab) == "2B < C" and tab.texts(css(".blue .chalked")) == ["4"]
-  expect clues(tab) == ["Pour 4: C > 8"]
+  expect clues(tab) == ["Pour 4: C > 8"] and suppositions(tab) == ""
+}
+
+const four_clues = "+C CD DB CD DA AD +A AD DC AD BD +B BA BD"
+
+test "what's left of each clue is shown beside it, until it's rubbed out" {
+  set_time_limit(120s)
+  tab = at_well("Well of Stars", four_clues)
+  written: List<Text> = [
+    "Pour 4: C = B + 7",
+    "Pour 6: D < 14",
+    "Pour 9: B + 14 < 2D",
+    "Pour 11: B + 4 > D",
+  ]
+  expect latest_line(tab) == "2B + 7 > 2D" and clues(tab) == written
+  suppose(tab, "Blue", "11")
+  expect verdicts(tab) == ["C = 18", "", "D > 12", "D < 15"]
+  suppose(tab, "Blue", "13")
+  expect verdicts(tab) == ["fails", "", "D > 13", "D < 17"]
+  suppose(tab, "Damson", "19")
+  tab.click("Rub out")
+  expect clues(tab) == written and suppositions(tab) == "" and tally(tab) == "14 moves"
+}
+
+test "a struck size can be supposed, and the keyboard alone can change it" {
+  set_time_limit(120s)
+  tab = at_well("Great Mirage", "+B BC +D CB BA DC -B CB -A DA")
+  expect clues(tab) == ["Pour 1: B > C", "Pour 6: D > C + 6"]
+  suppose(tab, "Coral", "12")
+  expect tab.is_visible("Coral 12, ruled out") and verdicts(tab) == ["B > 12", "fails"]
+  tab.focus("Rub out")
+  for name in ["tab", "tab", "up"] { tab.press(name) }
+  expect suppositions(tab) == "C 11" and verdicts(tab) == ["B > 11", "D > 17"]
+  expect tab.is_visible("145 possibilities left") and tally(tab) == "10 moves"
+  expect holdings(tab)[3] == "D − C − 6 liters"
+}
+
+test "supposing is free, leaves a hint paid for, and proves nothing" {
+  set_time_limit(120s)
+  tab = at_well("Well of Stars", "+B BC +D DC CB BA AD")
+  expect clues(tab) == ["Pour 5: B + 7 = C"]
+  tab.click("Hint")
+  rest_of_page = css(".message, .scene, .tags, .score, .book")
+  before = tab.texts(rest_of_page)
+  suppose(tab, "Blue", "9")
+  suppose(tab, "Coral", "16")
+  suppose(tab, "Damson", "8")
+  expect tab.texts(rest_of_page) == before
+  tab.click("Hint")
+  expect verdicts(tab) == ["holds"] and tally(tab) == "8 moves"
+  chalk_blue(tab, 9)
+  expect message(tab) == "Blue might take 9, but the pours allow another size too."
+  expect tally(tab) == "9 moves" and suppositions(tab) == "B 9, C 16, D 8"
+  suppose(tab, "Blue", "?")
+  expect verdicts(tab) == ["B = 9"]
+
+  // They're saved for this well alone, until it's started over.
+  tab.reload()
+  travel_to(tab, "Great Mirage")
+  expect suppositions(tab) == ""
+  travel_to(tab, "Well of Stars")
+  second = open_tab("/")
+  for shown in [tab, second] { expect suppositions(shown) == "C 16, D 8" }
+  tab.click("Start over")
+  tab.click("Wipe it")
+  for shown in [tab, second] {
+    expect suppositions(shown) == "" and shown.is_visible(nothing_yet)
+  }
+}
+
+test "a size that's supposed before any move is ended by either way of beginning again" {
+  tab = open_tab("/")
+  suppose(tab, "Blue", "4")
+  tab.click(each("Start over", "New jars"))
+  tab.click("Wipe it")
+  expect suppositions(tab) == "" and tab.is_disabled("Start over")
+}
+
+// The page wrote this before it had a slate.
+const older_save = `{"at":"moon","visits":[["gate",{"seed":11,"acts":[{"move":{"fill":1}},`
+  + `{"move":{"pour":[1,0]}},{"move":{"empty":0}},{"move":{"pour":[1,0]}},{"move":{"fill":1}},`
+  + `{"move":{"pour":[1,0]}},{"move":{"empty":0}},{"move":{"pour":[1,0]}},{"move":{"pour":[0,1]}},`
+  + `{"offer":[1,0]}],"penciled":[],"stars":2}],["moon",{"seed":4,"acts":[{"move":{"fill":0}},`
+  + `{"move":{"pour":[0,1]}},{"move":{"fill":0}},{"move":{"pour":[0,1]}}],`
+  + `"penciled":[{"jar":1,"size":4}],"stars":0}]]}`
+
+test "a journey that was saved before the slate opens whole, with nothing supposed" {
+  tab = open_tab("/")
+  tab.store(:local, "journey", older_save, is_heard: false)
+  tab.reload()
+  expect tally(tab) == "4 moves" and tab.texts(css(".penciled")) == ["4"]
+  expect tab.texts(css(".trail .stars"))[0] == "★★☆" and tab.count(css(".toast")) == 0
+  expect clues(tab) == ["Pour 2: B > 6"] and suppositions(tab) == ""
+  travel_to(tab, "Town Gate")
+  expect tally(tab) == "10 moves" and tab.is_visible("The caravan is watered")
 }
