@@ -17,6 +17,9 @@ pub data News { report: Report, proved: List<Guess> }
 
 pub var news: News? = none
 
+// How this tab left the game that the news is about.
+var reported: Stop? = none
+
 // Whether the message is that a gesture was dropped. Unlike the news, this outlasts the other tab's
 // next move, which may come before the player has read it.
 pub var has_dropped = false
@@ -35,6 +38,7 @@ pub live stars = stars_of(@game)
 pub live places = Layout { jar_count: @game.jar_count(), camel_count: @game.rations().size }
 
 live visit = @saved.value.visit(@well)
+live unsupposed = Stop { well: @well, visit: Visit { ..@visit, supposed: no_sizes } }
 live dealt = @well.deal(@seed)
 
 pub live message = match @news {
@@ -53,7 +57,8 @@ task check_the_save {
 
 // An open tab keeps its journey if the save is damaged, but starts afresh if it's removed.
 fn catch_up() {
-  @news = none
+  // Supposing leaves the message alone, even if it's done in another tab.
+  if @reported != @unsupposed { @news = none }
   if @saved.found is none { tell_of_loss() }
 }
 
@@ -87,6 +92,7 @@ pub fn play(act: Act) -> News? {
   }
 
   @has_dropped = false
+  @reported = @unsupposed
   @news = News { report, proved }
   @news
 }
@@ -94,7 +100,7 @@ pub fn play(act: Act) -> News? {
 pub fn toggle_pencil(guess: Guess) {
   others = @penciled.filter(other => other != guess)
   marks = if @penciled.has(guess) { others } else { others + [guess] }
-  _ = save(@stop, Visit { ..@visit, penciled: marks })
+  if save(@stop, Visit { ..@visit, penciled: marks }) { @reported = @unsupposed }
 }
 
 // With none, this takes the jar's supposed size back.

@@ -2,17 +2,17 @@
 // dropped for that reason is never dropped in silence.
 import json
 import test_tabs { BrowserTab, css, open_tab, role, wait }
-import ./helpers { holdings, make, message, not_done, tally, travel_to }
+import ./helpers { holdings, make, message, not_done, suppose, suppositions, tally, travel_to }
 import ./journey { Journey, Visit }
 import ./ledger { Guess }
 import ./route { Well }
 
 with test_tabs
 
-type Change = poured | penciled | dealt_new_jars | traveled
+type Change = poured | penciled | supposed | dealt_new_jars | traveled
 
 // There's one of these for each way in which the page saves a game.
-type Gesture = move | hint | pencil | chalk | start_over | new_jars
+type Gesture = move | hint | pencil | suppose | rub_out | chalk | start_over | new_jars
 
 fn saved_in(tab: BrowserTab) -> Journey {
   json.try_decode<Journey>(tab.stored(:local, "journey") else "") else panic("there's a save")
@@ -23,6 +23,7 @@ fn changed_elsewhere(take journey: Journey, change: Change) -> Journey {
   match change {
     :poured => visit.acts.push(:move(:pour(1, 0)))
     :penciled => visit.penciled.push(Guess { jar: 1, size: 12 })
+    :supposed => visit.supposed[1] = 12
     :dealt_new_jars => visit = Visit { seed: 99, acts: [:move(:fill(1))] }
     :traveled => journey.at = :mirage
   }
@@ -31,12 +32,17 @@ fn changed_elsewhere(take journey: Journey, change: Change) -> Journey {
   journey
 }
 
-// Does all but the last click of a gesture, and returns what's left to click.
+// Does all but the last step of a gesture, and returns the control that's left to use.
 fn prepare(tab: BrowserTab, gesture: Gesture) -> Text {
   match gesture {
     :move => "Fill Amber"
     :hint => "Hint"
     :pencil => "Blue 4"
+    :suppose => "Suppose a size for Blue"
+    :rub_out => {
+      suppose(tab, "Blue", "5")
+      "Rub out"
+    }
     :chalk => {
       tab.double_click("Blue 4")
       "Chalk 4 on Blue"
@@ -53,12 +59,13 @@ test "a gesture that was meant for an older game changes nothing that's saved, a
   tab = open_tab("/")
   travel_to(tab, "Moon Pool")
   make(tab, "+B")
-  last_click = prepare(tab, Gesture.all[each(0..Gesture.all.size)])
+  gesture = Gesture.all[each(0..Gesture.all.size)]
+  last_click = prepare(tab, gesture)
   newer = changed_elsewhere(saved_in(tab), Change.all[each(0..Change.all.size)])
 
   // A question that's open is about the older game, even if the tab hears of the newer one.
   tab.store(:local, "journey", json.encode(newer), is_heard: last_click == "Wipe it")
-  tab.click(last_click)
+  if gesture == :suppose { tab.type(last_click, "4") } else { tab.click(last_click) }
   expect saved_in(tab) == newer
   expect message(tab) == not_done and tab.texts(role(:alert)) == [not_done]
 }
@@ -124,4 +131,28 @@ test "a move that couldn't be saved isn't dropped in silence when another tab sa
   tab.set_storage_full(false)
   change_behind(tab, :penciled, is_heard: true)
   expect tally(tab) == "1 move" and tab.has_text(role(:alert), "couldn't be saved")
+}
+
+test "a supposed size that was dropped isn't left showing" {
+  tab = open_tab("/")
+  travel_to(tab, "Moon Pool")
+  (change, shown) = each((Change.penciled, ""), (Change.supposed, "B 12"))
+  change_behind(tab, change)
+  suppose(tab, "Blue", "4")
+  expect suppositions(tab) == shown and message(tab) == not_done
+  suppose(tab, "Blue", "4")
+  expect suppositions(tab) == "B 4" and message(tab) == not_done
+}
+
+test "supposing in either tab leaves the message, and the jar in hand" {
+  (first, second) = (open_tab("/"), open_tab("/"))
+  travel_to(first, "Moon Pool")
+  first.click("Hint")
+  first.click("Blue 4")
+  first.click("Amber jar")
+  suppose(second, "Blue", "4")
+  expect suppositions(first) == "B 4"
+  suppose(first, "Blue", "5")
+  expect suppositions(second) == "B 5"
+  expect message(first).starts_with("The guide says") and first.count(css(".held")) == 1
 }
