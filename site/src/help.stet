@@ -40,6 +40,17 @@ view Rules() {
     "down what that means, with B for the size of Blue. If two 3-liter jarfuls go into Blue and "
     "leave room, then "<i>"B > 6"</i>". When one size is left, it's chalked on the jar."
   </p>
+  <h3>"Reckon on the slate"</h3>
+  <p>
+    "The slate keeps just the clues that you need, each with its pour's number. They're made as "
+    "simple as they can be, with the chalked sizes put in."
+  </p>
+  <p>
+    "Suppose a size for a jar, and each clue that names it says whether it holds, or fails, or what "
+    "is left of it. Each is judged alone, so putting them together is up to you. Supposing is free. "
+    "Choose “?” to take a size back, or “Rub out” for all of them. By keyboard, tab to a jar's "
+    "letter and use the arrows. The keys below rest until you tab away."
+  </p>
   <h3>"Then, water the camels"</h3>
   <p>"Once every jar is chalked, bring each camel a jar that has exactly its ration."</p>
   <h3>"By night"</h3>

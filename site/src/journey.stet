@@ -10,7 +10,14 @@ import ./route { Well }
 pub type Stars = Int where 0 <= it <= 3
 
 // `stars` is the best that has been earned at the well, with any jars.
-pub data Visit { seed: Int, acts: List<Act> = [], penciled: List<Guess> = [], supposed: SomeSizes = no_sizes, stars: Stars = 0 }
+pub data Visit {
+  seed: Int,
+  acts: List<Act> = [],
+  penciled: List<Guess> = [],
+  supposed: SomeSizes = no_sizes,
+  stars: Stars = 0,
+}
+
 pub data Journey { at: Well = :gate, visits: Map<Well, Visit> = Map() }
 pub Journey is Json
 

@@ -167,3 +167,57 @@ test "a journey that was saved before the slate opens whole, with nothing suppos
   travel_to(tab, "Town Gate")
   expect tally(tab) == "10 moves" and tab.is_visible("The caravan is watered")
 }
+
+test "no key that's pressed while choosing a size moves a jar or serves a camel" {
+  set_time_limit(120s)
+  tab = at_well("Well of Stars", "+B")
+  tab.click("Blue jar")
+  tab.focus("Suppose a size for Coral")
+  is_list_open = each(false, true)
+  if is_list_open { tab.press("space") }
+  for name in ["1", "3", "2", "a", "b", "c", "d", "e", "f", "h"] { tab.press(name) }
+  if is_list_open { tab.press("enter") }
+  expect suppositions(tab) == "C 13" and tab.texts(css(".held text")) == ["B"]
+  expect tally(tab) == "1 move" and message(tab) == "You filled Blue at the well."
+}
+
+test "a penciled size can be supposed, and rubbed out by a finger or a key" {
+  tab = at_well("Moon Pool", "+A AB +A AB")
+  tab.click("Blue 4")
+  suppose(tab, "Blue", "4")
+  expect verdicts(tab) == ["fails"] and tab.texts(css(".pot text")) == ["B", "3"]
+  if each(false, true) { tab.tap("Rub out") } else { tab.press_in("Rub out", "enter") }
+  expect verdicts(tab) == [""] and tab.texts(css(".penciled")) == ["4"]
+}
+
+test "the whole slate is in sight with the whole picture, on a desk or a phone" {
+  set_time_limit(120s)
+  (well, moves, count) = each(
+    ("Well of Stars", four_clues, 4),
+    ("Great Mirage", "+C CB +A AB -B AB +D +A DB BC -B DB -A +B CD", 5),
+  )
+  tab = at_well(well, moves)
+  suppose(tab, "Coral", "11")
+  expect clues(tab).size == count and tab.bounding_box(css(".page")).y == 0.0
+  expect_in_sight(tab, 800.0)
+  tab.resize(360, 740)
+  tab.scroll_by(css(".message"), 0.0, tab.bounding_box(css(".message")).y)
+  expect_in_sight(tab, 740.0)
+}
+
+// The message stays at the top of the window, and would cover whatever is under it.
+fn expect_in_sight(tab: BrowserTab, window_height: F64) {
+  words = tab.bounding_box(css(".message"))
+  (picture, board) = (tab.bounding_box(css(".scene")), tab.bounding_box(css(".slate")))
+  for box in [picture, board] {
+    expect box.y >= words.y + words.height and box.y + box.height <= window_height
+  }
+
+  expect not picture.overlaps(board) and not tab.overflows_horizontally(css("html, .slate"))
+}
+
+test "the rules explain the slate" {
+  tab = open_tab("/")
+  tab.click("How to play")
+  expect tab.is_visible("Reckon on the slate") and tab.has_text(role(:dialog), "Supposing is free.")
+}
