@@ -2,11 +2,13 @@
 import json
 import random
 import test_tabs { BrowserTab, css, open_tab }
+import ./clue { SomeSizes }
 import ./deal { Deal }
 import ./guide
 import ./journey { Journey, Visit }
 import ./ledger { Guess }
 import ./model { Model, Pour, sizes_of }
+import ./paper { Written, clues_on_paper, verdict_on_paper }
 import ./rambler { random_act }
 import ./reader { read_sum, reads_true }
 import ./route { Well }
@@ -15,11 +17,14 @@ with test_tabs
 
 const jar_names: List<Text> = ["Amber", "Blue", "Coral", "Damson"]
 
+// At the early wells, some of these are out of range or for a jar that wasn't dealt.
+const saved_sizes: SomeSizes = [none, 9, 11, 15]
+
 // Every third act is the player's own, and the rest are the guide's. The page gets them as a save.
 test "all through a game at each well, the page agrees with the plain model" {
   set_time_limit(5m)
   well = Well.all[each(0..Well.all.size)]
-  var visit = Visit { seed: 1 }, rng = random.new(Int(well))
+  var visit = Visit { seed: 1, supposed: saved_sizes }, rng = random.new(Int(well))
   var game = well.deal(visit.seed)
   deal = Deal(game.ledger.terms, well.camels, visit.seed)
   var model = Model(well, deal.sizes, deal.rations().map(liters => Int(liters)))
@@ -44,6 +49,7 @@ fn expect_page_to_show(tab: BrowserTab, model: Model) {
   expect tab.is_visible("The caravan is watered") == rations.is_empty()
   expect tab.texts(css(".tally")) == [model.moves.with_noun("move", "moves")]
   expect_ledger(tab, model)
+  expect_slate(tab, model)
   for jar in 0..model.well.jar_count {
     expect_sizes(tab, model, jar)
     if not rations.is_empty() { expect_tag(tab, model, jar) }
@@ -105,6 +111,41 @@ fn expect_ledger(tab: BrowserTab, model: Model) {
     text = statements[at]
     expect pour.before.filter(world => text == "–" or reads_true(text, world.sizes)) == pour.after
   }
+}
+
+fn expect_slate(tab: BrowserTab, model: Model) {
+  expect tab.is_visible(css(".slate")) != model.is_all_chalked()
+  if model.is_all_chalked() { return }
+
+  well = model.well
+  var chalked = clue.no_sizes, supposed = clue.no_sizes
+  for jar in 0..well.jar_count {
+    if model.is_chalked(jar) {
+      chalked[jar] = model.real.sizes[jar]
+    } else if saved_sizes[jar] is some(size) and size <= well.largest {
+      supposed[jar] = size
+    }
+  }
+
+  var news = List<Written>()
+  for at, text in tab.texts(css(".statement")).reversed() {
+    if model.pours[at].after.size < model.pours[at].before.size {
+      news.push(Written { pour: at + 1, text })
+    }
+  }
+
+  rows = clues_on_paper(well, news, chalked).map(line => {
+    beside = match verdict_on_paper(well, line.text, supposed) {
+      "" => ""
+      "holds" => " holds"
+      "fails" => " fails"
+      rest => " leaves {rest}"
+    }
+
+    "Pour {line.pour}: {line.text}{beside}"
+  })
+
+  expect tab.texts(css(".slate li")) == rows
 }
 
 fn lesson_of(pour: Pour, is_scribe_asleep: Bool) -> Text {
