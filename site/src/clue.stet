@@ -83,10 +83,45 @@ fn Clue.reduced(self) -> Clue {
 
   // No whole number fits 2B = 15, and any rounding would let one.
   if factor == 0 or (@outcome == :both and @number % factor != 0) { return self }
-  Clue {
-    letters: Amount { times: [a / factor, b / factor, c / factor, d / factor] },
-    number: if @outcome == :brimmed { @number.ceil_div(factor) } else { @number.floor_div(factor) },
-    outcome: @outcome,
+  letters = Amount { times: [a / factor, b / factor, c / factor, d / factor] }
+  number = if @outcome == :brimmed { @number.ceil_div(factor) } else { @number.floor_div(factor) }
+  divided = Clue { letters, number, outcome: @outcome }
+  proof gcd_divides_all(a, b, c, d)
+  prove every jar in 0..max_jars { @letters.times[jar] == factor * letters.times[jar] }
+  prove every sizes: Sizes { divided.holds_for(sizes) == @holds_for(sizes) } by {
+    prove @letters.value(sizes) == factor * letters.value(sizes)
+    rounding_keeps_the_sign(letters.value(sizes), @number, factor, number)
+  }
+
+  divided
+}
+
+proof fn gcd_divides_all(a: Int, b: Int, c: Int, d: Int) {
+  require min(min(a, b), min(c, d)) > Int.min_value()
+
+  spec factor = a.gcd(b).gcd(c).gcd(d)
+  claim factor == 0 or (a % factor == 0 and b % factor == 0 and c % factor == 0 and d % factor == 0)
+
+  divides_in_turn(factor, a.gcd(b).gcd(c), c)
+  divides_in_turn(factor, a.gcd(b).gcd(c), a.gcd(b))
+  divides_in_turn(factor, a.gcd(b), a)
+  divides_in_turn(factor, a.gcd(b), b)
+}
+
+proof fn divides_in_turn(small: Int, middle: Int, large: Int) {
+  claim if small > 0 and middle > 0 and middle % small == 0 and large % middle == 0 {
+    large % small == 0
+  }
+}
+
+proof fn rounding_keeps_the_sign(total: Int, number: Int, factor: Int, rounded: Int) {
+  require factor > 0
+  claim if rounded * factor <= number < (rounded + 1) * factor {
+    (total + rounded < 0) == (factor * total + number < 0)
+  }
+
+  claim if (rounded - 1) * factor < number <= rounded * factor {
+    (total + rounded > 0) == (factor * total + number > 0)
   }
 }
 

@@ -42,6 +42,7 @@ pub type Game {
   claim @ledger.possible.has(@deal.sizes)
   claim @jars == replay(@deal.sizes, @ledger.seen)
   claim @ledger.terms == @deal.terms and @ledger.has_a_line_for_each_loss()
+  claim @ledger.has_news_for_each_loss()
   // A size is chalked only when the pours leave no other.
   claim every jar in 0..max_jars {
     if @is_chalked[jar] {

@@ -53,6 +53,28 @@ pub fn Journey.record(edit self, shown: Stop, latest: Visit) -> Bool {
   true
 }
 
+pub fn Visit.supposing(self, supposed: SomeSizes) -> Visit { Visit { ..self, supposed } }
+
+// Saving what's supposed changes no game, pencil mark or star, even in a tab that has fallen
+// behind.
+pub proof fn supposing_changes_no_game(
+  journey: Journey,
+  shown: Stop,
+  supposed: SomeSizes,
+  well: Well,
+) {
+  spec was = journey.visit(well)
+  spec now = journey.then_supposing(shown, supposed).visit(well)
+  claim (now.seed, now.acts, now.penciled, now.stars)
+    == (was.seed, was.acts, was.penciled, was.stars)
+}
+
+// This is only for that claim.
+fn Journey.then_supposing(take self, shown: Stop, supposed: SomeSizes) -> Journey {
+  _ = @record(shown, shown.visit.supposing(supposed))
+  self
+}
+
 // Offering an empty jar once cost a move, so a win that has such an offer may have been saved with
 // too few stars. This is what it earns today, if that's more.
 pub fn Journey.stars_owed(self, well: Well) -> Stars? {

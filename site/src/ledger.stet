@@ -58,6 +58,7 @@ pub type Ledger {
 pub fn Ledger.new(terms: Terms) -> Ledger {
   claim result.terms == terms and result.seen.is_empty() and result.lines.is_empty()
   claim result.has_a_line_for_each_loss()
+  claim result.has_news_for_each_loss()
 
   possible = terms.every_set()
   prove every size: Liters {
@@ -94,6 +95,16 @@ pub spec fn Ledger.has_a_line_for_each_loss(self) -> Bool {
   }
 }
 
+// Whether each set of sizes that's been ruled out is false of some line that was news. The slate
+// relies on that to leave the other lines out.
+pub spec fn Ledger.has_news_for_each_loss(self) -> Bool {
+  every sizes: Sizes {
+    if @terms.allows(sizes) and not @possible.has(sizes) {
+      any line in @lines { line.is_news and not line.statement.holds_for(sizes) }
+    }
+  }
+}
+
 // Whether this line says just what the ledger learned between `before` and `after`.
 spec fn Line.accounts_for(self, before: Ledger, after: Ledger) -> Bool {
   (every sizes in before.possible { @statement.holds_for(sizes) == after.possible.has(sizes) })
@@ -122,6 +133,7 @@ pub fn Ledger.record(edit self, observation: Observation) {
   claim @follows(old self, observation)
   claim every sizes in @possible { old @possible.has(sizes) }
   claim if (old self).has_a_line_for_each_loss() { @has_a_line_for_each_loss() }
+  claim if (old self).has_news_for_each_loss() { @has_news_for_each_loss() }
 
   :poured(from, to, outcome) = observation else return @narrow(observation)
   statement = @contents.statement(from, to, outcome)

@@ -8,6 +8,8 @@ import ./ledger { Ledger, explains }
 pub data Row { key pour: Int, clue: Clue }
 
 pub fn chalked_sizes(game: Game) -> SomeSizes {
+  claim every jar, size in result { size == game.chalked_size(jar) }
+
   [game.chalked_size(0), game.chalked_size(1), game.chalked_size(2), game.chalked_size(3)]
 }
 
@@ -35,18 +37,68 @@ pub spec fn all_hold(rows: [Row], sizes: Sizes) -> Bool {
   every row in rows { row.clue.holds_for(sizes) }
 }
 
-pub fn slate_rows(ledger: Ledger, chalked: SomeSizes) -> List<Row> {
-  // Within the range and the chalk, the clues allow exactly the sizes that the pours do.
+// Whether this is the only one of the rows that rules these sizes out.
+pub spec fn Row.objects_alone(self, rows: [Row], sizes: Sizes) -> Bool {
+  not @clue.holds_for(sizes)
+    and every other in rows { other.pour == @pour or other.clue.holds_for(sizes) }
+}
+
+pub spec fn is_oldest_first(rows: [Row]) -> Bool {
+  every later in 0..rows.size {
+    every earlier in 0..later { rows[earlier].pour < rows[later].pour }
+  }
+}
+
+pub spec fn Row.restates_its_line(self, ledger: Ledger, chalked: SomeSizes) -> Bool {
+  line = ledger.lines.get(@pour - 1) else return false
+  line.is_news and every sizes: Sizes {
+    if agrees(sizes, chalked) { @clue.holds_for(sizes) == line.statement.holds_for(sizes) }
+  }
+}
+
+pub fn slate_rows(game: Game) -> List<Row> {
+  spec terms = game.ledger.terms
+  spec marks = chalked_sizes(game)
+
+  // With the range and the chalk, the clues allow exactly the sets of sizes that the pours do.
   claim every sizes: Sizes {
-    if ledger.terms.allows(sizes) and agrees(sizes, chalked) {
-      all_hold(result, sizes) == explains(sizes, ledger.seen)
+    if terms.allows(sizes) {
+      (agrees(sizes, marks) and all_hold(result, sizes)) == explains(sizes, game.ledger.seen)
     }
   }
 
-  without_spares(news_rows(ledger, chalked), sets_in_range(ledger.terms, chalked))
+  // None can be spared.
+  claim every row in result {
+    any sizes: Sizes {
+      terms.allows(sizes) and agrees(sizes, marks) and row.objects_alone(result, sizes)
+    }
+  }
+
+  claim is_oldest_first(result)
+  claim every row in result { row.restates_its_line(game.ledger, marks) }
+
+  chalked = chalked_sizes(game)
+  without_spares(news_rows(game.ledger, chalked), sets_in_range(game.ledger.terms, chalked))
+}
+
+// A player who supposes only real sizes is never told that a clue fails, or shown anything false.
+pub proof fn real_sizes_never_fail(game: Game, supposed: SomeSizes, row: Row) {
+  require slate_rows(game).has(row) and agrees(game.real_jars().sizes, supposed)
+
+  spec verdict = row.clue.verdict(game.ledger.terms, supposed)
+  claim verdict is not some(:failing)
+  claim if verdict is some(:leaving(rest)) { rest.holds_for(game.real_jars().sizes) }
 }
 
 fn news_rows(ledger: Ledger, chalked: SomeSizes) -> List<Row> {
+  claim is_oldest_first(result)
+  claim every row in result { row.restates_its_line(ledger, chalked) }
+  claim every at, line in ledger.lines {
+    if line.is_news {
+      any row in result { row.pour == at + 1 }
+    }
+  }
+
   var rows = List<Row>()
   for at, line in ledger.lines {
     if line.is_news {
@@ -59,8 +111,25 @@ fn news_rows(ledger: Ledger, chalked: SomeSizes) -> List<Row> {
 
 // Drops, in order, each row that follows from the others that haven't been dropped.
 fn without_spares(rows: [Row], sets: [Sizes]) -> List<Row> {
+  proved require is_oldest_first(rows)
+  claim is_oldest_first(result) and every row in result { rows.has(row) }
+  claim every sizes in sets { all_hold(result, sizes) == all_hold(rows, sizes) }
+  claim every row in result {
+    any sizes in sets { row.objects_alone(result, sizes) }
+  }
+
   var kept = List<Row>()
   for at, row in rows {
+    invariant every sizes in sets {
+      if all_hold(kept, sizes) and all_hold(rows[at..], sizes) { all_hold(rows, sizes) }
+    }
+
+    invariant every needed in kept {
+      any sizes in sets {
+        needed.objects_alone(kept, sizes) and all_hold(rows[at..], sizes)
+      }
+    }
+
     later = rows[at + 1..]
     is_needed = sets.any(
       sizes => not row.clue.is_true_of(sizes) and allow(later, sizes) and allow(kept, sizes)

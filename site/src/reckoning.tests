@@ -8,7 +8,7 @@ import ./reader { reads_true }
 import ./route { Well }
 
 fn slate_of(game: Game) -> List<Written> {
-  rows = slate_rows(game.ledger, chalked_sizes(game))
+  rows = slate_rows(game)
   rows.map(row => Written { pour: row.pour, text: clue_text(row.clue) })
 }
 
@@ -64,7 +64,7 @@ test "each verdict is the one that paper would give, and no real size makes a cl
   set_time_limit(120s)
   game = unsolved_game(well, seed, acts)
   (terms, chalked) = (game.ledger.terms, chalked_sizes(game))
-  (real, rows) = (Deal(terms, well.camels, seed).sizes, slate_rows(game.ledger, chalked))
+  (real, rows) = (Deal(terms, well.camels, seed).sizes, slate_rows(game))
   var supposed: SomeSizes = [none, none, none, none], rng = random.new(seed)
   for _ in 0..12 {
     jar = rng.between(1, well.jar_count - 1)

@@ -4,6 +4,7 @@ import ./game { Act, Game }
 import ./guide
 import ./jars { Jar, Jars, Sizes, max_jars }
 import ./ledger { Guess, Ledger, explains, replay }
+import ./reckoning { slate_rows }
 
 pub spec fn look_alike(one: Jars, other: Jars) -> Bool {
   every jar in 0..max_jars {
@@ -56,4 +57,10 @@ pub proof fn twins_get_the_same_hint(game: Game, twin: Game) {
 
   prove game.known_jars() == twin.known_jars()
   prove every jar: Jar { game.chalked_size(jar) == twin.chalked_size(jar) }
+}
+
+// A verdict goes only by its clue, the range and what's supposed, so those are the same too.
+pub proof fn twins_have_the_same_slate(game: Game, twin: Game) {
+  require game.is_twin_of(twin)
+  claim if slate_rows(game) returns rows and slate_rows(twin) returns others { rows == others }
 }

@@ -38,7 +38,7 @@ pub live stars = stars_of(@game)
 pub live places = Layout { jar_count: @game.jar_count(), camel_count: @game.rations().size }
 
 live visit = @saved.value.visit(@well)
-live unsupposed = Stop { well: @well, visit: Visit { ..@visit, supposed: no_sizes } }
+live unsupposed = Stop { well: @well, visit: @visit.supposing(no_sizes) }
 live dealt = @well.deal(@seed)
 
 pub live message = match @news {
@@ -105,12 +105,12 @@ pub fn toggle_pencil(guess: Guess) {
 
 // With none, this takes the jar's supposed size back.
 pub fn suppose(jar: Jar, size: Liters?) {
-  var sizes = @supposed
+  var sizes = copy @supposed
   sizes[jar] = size
-  _ = save(@stop, Visit { ..@visit, supposed: sizes })
+  _ = save(@stop, @visit.supposing(sizes))
 }
 
-pub fn rub_out() { _ = save(@stop, Visit { ..@visit, supposed: no_sizes }) }
+pub fn rub_out() { _ = save(@stop, @visit.supposing(no_sizes)) }
 
 pub fn travel_to(place: Well) {
   @saved.change(journey => journey.at = place)

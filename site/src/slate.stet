@@ -4,11 +4,11 @@ import ./game { Game }
 import ./jars { Jar }
 import ./names { glaze, jar_name }
 import ./notation { clue_text, verdict_text }
-import ./reckoning { Row, chalked_sizes, slate_rows }
+import ./reckoning { Row, slate_rows }
 import ./session
 
 pub view Slate(game: Game) {
-  live rows = slate_rows(game.ledger, chalked_sizes(game))
+  live rows = slate_rows(game)
 
   <section class="slate dark" aria-label="Slate">
     <header>
