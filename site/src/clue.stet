@@ -87,7 +87,6 @@ fn Clue.reduced(self) -> Clue {
   number = if @outcome == :brimmed { @number.ceil_div(factor) } else { @number.floor_div(factor) }
   divided = Clue { letters, number, outcome: @outcome }
   proof gcd_divides_all(a, b, c, d)
-  prove every jar in 0..max_jars { @letters.times[jar] == factor * letters.times[jar] }
   prove every sizes: Sizes { divided.holds_for(sizes) == @holds_for(sizes) } by {
     prove @letters.value(sizes) == factor * letters.value(sizes)
     rounding_keeps_the_sign(letters.value(sizes), @number, factor, number)
@@ -101,17 +100,6 @@ proof fn gcd_divides_all(a: Int, b: Int, c: Int, d: Int) {
 
   spec factor = a.gcd(b).gcd(c).gcd(d)
   claim factor == 0 or (a % factor == 0 and b % factor == 0 and c % factor == 0 and d % factor == 0)
-
-  divides_in_turn(factor, a.gcd(b).gcd(c), c)
-  divides_in_turn(factor, a.gcd(b).gcd(c), a.gcd(b))
-  divides_in_turn(factor, a.gcd(b), a)
-  divides_in_turn(factor, a.gcd(b), b)
-}
-
-proof fn divides_in_turn(small: Int, middle: Int, large: Int) {
-  claim if small > 0 and middle > 0 and middle % small == 0 and large % middle == 0 {
-    large % small == 0
-  }
 }
 
 proof fn rounding_keeps_the_sign(total: Int, number: Int, factor: Int, rounded: Int) {
