@@ -1,4 +1,4 @@
-import test_tabs { BrowserTab, css, open_tab, role }
+import test_tabs { BrowserTab, css, open_blank_tab, open_tab, role }
 import ./helpers { holdings, make, message, suppose, suppositions, tally, travel_to }
 
 with test_tabs
@@ -196,7 +196,13 @@ test "the whole slate is in sight with the whole picture, on a desk or a phone" 
     ("Well of Stars", four_clues, 4),
     ("Great Mirage", "+C CB +A AB -B AB +D +A DB BC -B DB -A +B CD", 5),
   )
-  tab = at_well(well, moves)
+
+  // A touch screen gets taller buttons.
+  tab = open_blank_tab()
+  if each(false, true) { tab.add_touch_screen() }
+  tab.visit("/")
+  travel_to(tab, well)
+  make(tab, moves)
   suppose(tab, "Coral", "11")
   expect clues(tab).size == count and tab.bounding_box(css(".page")).y == 0.0
   expect_in_sight(tab, 800.0)
