@@ -34,7 +34,8 @@ Every well has a slate to reckon on, by day and by night, until every size is ch
 - **Its clues** start as the ledger's lines that aren't "Nothing new". Oldest first, each is dropped if it follows from the others that are left, the well's range and the chalked sizes. The rest are shown oldest first, with their pours' numbers. With the range and the chalk, they allow just the sets of sizes that the pours allow, and none can be spared.
 - **A clue is written** with the chalked sizes put in, while a size that's only proven stays a letter. It's divided by the greatest factor that its letters share, and rounded so that the same whole numbers fit: `2B > 15` becomes `B > 7`. Letters keep their side, unless only the right has any. There's one plain number at most, last on the side where it's positive.
 - **You can suppose** one size for each unchalked jar, even one that's struck or penciled out. "Rub out" takes them all back. Beside each clue that names a supposed jar is "holds" if it's true whatever its other letters are, "fails" if it's true for none of them, or else what's left of it. Each clue is judged alone, against the whole range, so clues can all hold for sizes that aren't the real ones. None fails while all that you suppose is real.
-- **Supposing is free,** and changes neither the game, the message nor which clues are shown. Supposed sizes are saved for each well, as pencil marks are. Chalking a jar ends its supposition, and Start over and New jars end them all.
+- **Supposing is free,** and changes neither the game, the message nor which clues are shown, in this tab or another. Supposed sizes are saved for each well, as pencil marks are. Chalking a jar ends its supposition. Start over and New jars end them all, and ask first, even before any move.
+- **Each jar has a list of sizes,** in which "?" takes its size back. While a list has the focus, the shortcuts other than Escape do nothing.
 - **With up to five clues,** the whole slate and the whole picture are in sight together: at 1280 by 800 without scrolling, and at 360 by 740 once you've scrolled to them.
 
 ## The rules that it keeps
@@ -54,8 +55,12 @@ Sizes and amounts are whole numbers, by their types. These are **proved**:
 | Each act costs one move or none, as listed above. A hint about one position is paid for once. | game.stet |
 | Offering an empty jar never changes the game or its count of moves. | game.stet |
 | A game that's played again from a list of acts is what comes of playing each of them once, in order. | game.stet |
+| With the range and the chalked sizes, the slate's clues allow exactly the sets of sizes that the pours allow, and none can be spared. They're oldest first, and given the chalk, each says just what its pour's line does. | reckoning.stet |
+| Putting sizes into a clue, dividing it and rounding it never change which whole numbers fit. A clue has a verdict just when it names a supposed jar. It holds, fails or leaves a rest just as described above. | clue.stet |
+| While every supposed size is the real one, no clue fails, and what's left of one is true. A saved size in range counts as supposed just until its own jar is chalked. | reckoning.stet |
+| Recording what's supposed changes no well's game, pencil marks or stars. | journey.stet |
 | From any position, every size can still be deduced, every ration measured and the game won. | plodder.stet, deal.stet |
-| If two games differ only in their real sizes, the same jars are empty and full, the same sizes are chalked and struck, and the guide gives the same hint. Only a pour that shifts water can get a different answer. | secrecy.stet |
+| If two games differ only in their real sizes, the same jars are empty and full, the same sizes are chalked and struck, the slate has the same clues, and the guide gives the same hint. Only a pour that shifts water can get a different answer. | secrecy.stet |
 | The guide never advises a chalk mark or an offer that would be refused. | guide.stet |
 | A win earns the stars listed above for its moves and par. A game is recorded just when the caravan's well and its saved game are the ones that the caller says it showed. That never lowers any well's stars, and changes no other well. Giving stars back never lowers them, and changes nothing else. | journey.stet |
 | The seed that's chosen for New jars deals other sizes. | route.stet |
@@ -75,10 +80,12 @@ These are **only tested**:
 - A deal passes that check, no two of its camels have the same ration, and each well's first seed deals what it always has.
 - Par, and that nothing can be played after a win.
 - How statements and amounts are written out. Generated ones are read back, and worked out as a reader would.
-- That the page saves each act that changes the game, has all the saved acts played again, and shows the result truly. readback.tests compares the jars, the tags, the ledger, the rations and the count of moves with a plain model, after each act of one whole game at each well.
+- Which of several sufficient sets of clues the slate keeps, that each is in its lowest terms, and how it's written out. On generated games at every well, the clues and verdicts are compared with a plain model that goes by the ledger's text.
+- That the page saves each act that changes the game, has all the saved acts played again, and shows the result truly. readback.tests compares the jars, the tags, the ledger, the slate, the rations and the count of moves with a plain model, after each act of one whole game at each well.
 - That no gesture in a tab that has fallen behind changes a saved game, and that the tab says so. two_tabs.tests tries each way of saving.
 - That a lost save is announced, and which stars an older save is owed, by examples.
 - That the camels' names cover no ration, jar or other name, at each well, at 1280 by 800 and 360 by 740.
+- That supposing on the page is free and leaves the message alone, that its keys move no jar, and that a save from before the slate opens, by examples. That the slate is in sight with the picture is tried with four clues and with five, with and without a touch screen.
 - The page's sentences, that its message stays in sight, tapping, dragging, the keys, saving and playing in two tabs, by examples.
 
 No test listens to the sounds or to a screen reader, or watches the animations.
@@ -87,8 +94,8 @@ No test listens to the sounds or to a screen reader, or watches the animations.
 
 The files in the table have no vars or views, and nor do terms, recipes, notation, narration, names, layout and trip. plodder.stet and secrecy.stet are there only for their proofs, and the page doesn't import them. session.stet has the game that's being played, hand.stet has the jar that's picked up, and keys.stet has the shortcuts. The rest are views, most with a style sheet of the same name.
 
-model.tests is the plain model, and `Game.ruling` restates the rules for the claims. Keep both apart from the code that they check.
+model.tests is the plain model of a game, paper.tests is that of the slate, and `Game.ruling` restates the rules for the claims. Keep them all apart from the code that they check.
 
 A game is saved as its seed and its acts. So a change to deal.stet, to the order of the search in recipes.stet, to a row of route.stet or to Stet's `random` can change the jars or rations in games that are already saved. route.tests pins each well's first deal, to give warning of that.
 
-The page uses Stet's look, icons, tabs, dialogs, toasts, tooltips and shortcuts. It leaves out extra/data_table, since the ledger is a log in one fixed order, with nothing to sort or filter. Only a lost save gets a toast, since a pour's result has to stay up while you think.
+The page uses Stet's look, icons, tabs, dialogs, toasts, tooltips and shortcuts. It leaves out extra/data_table, since the ledger and the slate are lists in one fixed order, with nothing to sort or filter. A size is supposed with the browser's own select, and not menus or a combobox, since a dozen plain numbers need no markup or search. Only a lost save gets a toast, since a pour's result has to stay up while you think.
