@@ -21,7 +21,7 @@ Drag a jar, or press it and then press where it should go: the well to fill it, 
 - **Start over** keeps the jars, and **New jars** deals others. A replay can earn stars, since finding a shorter way is part of the riddle. There's no undo, since a pour can't be unseen.
 - **The browser saves** each well's best stars, and its game as a seed and your acts. The game that you see is what comes of playing all of those acts, in order.
 - **A save that can't be read** starts a new journey, and the page says so until you dismiss the notice. Once the new journey is saved, the old text is kept under "journey.unread", and a reload doesn't bring the notice back. A tab that's already open keeps its journey if the save is damaged, and gives the notice if the save is removed.
-- **Two tabs** play one journey. A move, hint, pencil mark, supposition, chalk mark or wipe is dropped if another tab has changed the game that it was meant for. The newer game is shown, and the message says that it wasn't done, until this tab has another message. A pencil mark or a supposition has none, and nor does the other tab's next move. A tab that only follows another's play doesn't say that, though it puts down any jar in hand.
+- **Two tabs** play one journey. A move, hint, pencil mark, supposition, strike, chalk mark or wipe is dropped if another tab has changed the game that it was meant for. The newer game is shown, and the message says that it wasn't done, until this tab has another message. A pencil mark or a supposition has none, and nor does the other tab's next move. A tab that only follows another's play doesn't say that, though it puts down any jar in hand.
 
 **A limit:** a browser that's killed can lose its last minute of play.
 
@@ -35,6 +35,9 @@ Every well has a slate to reckon on, by day and by night, until every size is ch
 - **A clue is written** with the chalked sizes put in, while a size that's only proven stays a letter. It's divided by the greatest factor that its letters share, and rounded so that the same whole numbers fit: `2B > 15` becomes `B > 7`. Letters keep their side, unless only the right has any. There's one plain number at most, last on the side where it's positive.
 - **You can suppose** one size for each unchalked jar, even one that's struck or penciled out. "Rub out" takes them all back. Beside each clue that names a supposed jar is "holds" if it's true whatever its other letters are, "fails" if it's true for none of them, or else what's left of it. Each clue is judged alone, against the whole range, so clues can all hold for sizes that aren't the real ones. None fails while all that you suppose is real.
 - **Supposing is free,** and changes neither the game, the message nor which clues are shown, in this tab or another. Supposed sizes are saved for each well, as pencil marks are. Chalking a jar ends its supposition. Start over and New jars end them all, and ask first, even before any move.
+- **By night, "Strike out"** strikes each supposed size that makes a clue fail and isn't struck yet, and takes those suppositions back. The message has a sentence for each, in the jars' order. With nothing to strike, the button is disabled. After a press by keyboard, the focus is on the list of the first jar that had a size struck.
+- **A size has to fail a clue by itself** to be struck out, whatever else is supposed. If a clue fails only for several sizes together, any one of them may be real, so the button leaves them all.
+- **Striking out is free.** It shifts no water and chalks nothing, even with one size left, and a paid hint stays paid. The size is then like one that a refused chalk mark struck, even if it was penciled out, until Start over or New jars. Like any act, it puts down a jar in hand.
 - **Each jar has a list of sizes,** in which "?" takes its size back. While a list has the focus, the shortcuts other than Escape do nothing.
 - **With up to five clues,** the whole slate and the whole picture are in sight together: at 1280 by 800 without scrolling, and at 360 by 740 once you've scrolled to them.
 
