@@ -9,7 +9,7 @@ pub type Camel = Int where 0 <= it < max_camels
 // By day a size is chalked as soon as it's proven. By night the player has to name it.
 pub type Light = day | night
 
-pub type Act = move(Move) | offer(jar: Jar, camel: Camel) | chalk(Guess) | ask
+pub type Act = move(Move) | offer(jar: Jar, camel: Camel) | chalk(Guess) | strike(List<Guess>) | ask
 
 // What came of an act.
 pub type Report =
@@ -23,6 +23,7 @@ pub type Report =
   | chalked(Guess)
   | contradicted(Guess)
   | unproven(Guess)
+  | struck(List<Guess>)
   | asked
 
 // The real sizes are private, so the page can't show one before it has been chalked.
@@ -35,6 +36,7 @@ pub type Game {
   pub readonly light: Light,
   pub readonly ledger: Ledger,
   pub readonly drunk: [Liters; max_camels] = [0, 0, 0],
+  // The sizes that were refused as chalk marks, or struck out from the slate.
   pub readonly wrong_guesses: List<Guess> = [],
   pub readonly moves: Int = 0,
 }
@@ -159,6 +161,7 @@ pub spec fn Game.ruling(self, act: Act) -> Report {
     :chalk(guess) if @ledger.proves(guess) => :chalked(guess)
     :chalk(guess) if @ledger.leaves_open(guess) => :unproven(guess)
     :chalk(guess) => :contradicted(guess)
+    :strike(guesses) => :struck(guesses.filter(guess => not @ledger.leaves_open(guess)))
     :ask => :asked
   }
 }
@@ -195,10 +198,10 @@ pub fn Game.play(edit self, act: Act) -> Report {
     if is_due or @light == :night { @is_chalked[jar] == is_due }
   }
 
-  claim if result is :contradicted(guess) {
-    @wrong_guesses == old @wrong_guesses + [guess]
-  } else {
-    @wrong_guesses == old @wrong_guesses
+  claim match result {
+    :contradicted(guess) => @wrong_guesses == old @wrong_guesses + [guess]
+    :struck(guesses) => @wrong_guesses == old @wrong_guesses + guesses
+    else => @wrong_guesses == old @wrong_guesses
   }
 
   spec is_free = result is :pointless(_)
@@ -206,6 +209,7 @@ pub fn Game.play(edit self, act: Act) -> Report {
       | :too_soon
       | :not_thirsty(_)
       | :chalked(_)
+      | :struck(_)
     or (result == :asked and old @is_hint_paid)
   claim @moves - old @moves == if is_free { 0 } else { 1 }
 
@@ -217,6 +221,7 @@ pub fn Game.play(edit self, act: Act) -> Report {
     :move(move) => @move_water(move)
     :offer(jar, camel) => @offer(jar, camel)
     :chalk(guess) => @chalk(guess)
+    :strike(guesses) => @strike(guesses)
     :ask => Report.asked
   }
 
@@ -266,7 +271,8 @@ fn Game.costs_a_move(self, report: Report) -> Bool {
   match report {
     :moved(_) | :drank(_, _) | :spat(_, _) | :contradicted(_) | :unproven(_) => true
     :asked => not @is_hint_paid
-    :pointless(_) | :nothing_to_offer(_) | :too_soon | :not_thirsty(_) | :chalked(_) => false
+    :pointless(_) | :nothing_to_offer(_) | :too_soon | :not_thirsty(_) => false
+    :chalked(_) | :struck(_) => false
   }
 }
 
@@ -326,6 +332,13 @@ fn Game.chalk(edit self, guess: Guess) -> Report {
   :contradicted(guess)
 }
 
+// The slate picks the sizes. They're checked here too, since a save can be written by hand.
+fn Game.strike(edit self, guesses: [Guess]) -> Report {
+  ruled_out = guesses.filter(guess => not @ledger.can_be(guess.jar, guess.size))
+  @wrong_guesses.extend(ruled_out)
+  :struck(ruled_out)
+}
+
 fn proven_jars(ledger: Ledger) -> [Bool; max_jars] {
   claim every sizes in ledger.possible {
     every jar in 0..max_jars {
@@ -348,7 +361,7 @@ pub fn Game.is_struck(self, guess: Guess) -> Bool {
   }
 
   // By day, every size that contradicts the pours is struck. By night, one is only struck once the
-  // player has tried it, or has chalked its jar.
+  // player has tried it or struck it out, or has chalked its jar.
   spec is_contradicted = every sizes: Sizes {
     if sizes[guess.jar] == guess.size and @deal.terms.allows(sizes) {
       not explains(sizes, @ledger.seen)

@@ -70,6 +70,26 @@ test "by night, the player chalks a size, and only once it's proven" {
   expect game.chalked_size(1) == 5 and game.moves == 13
 }
 
+test "striking out is free, chalks nothing, and leaves a hint paid for" {
+  var game = three_and_five(:night)
+  (four, five) = (Guess { jar: 1, size: 4 }, Guess { jar: 1, size: 5 })
+  game.make(proof_of_five)
+  _ = game.play(:ask)
+  jars = game.jars
+  expect game.play(:strike([four, five])) == :struck([four])
+  expect game.is_struck(four) and not game.is_struck(five) and game.chalked_size(1) is none
+  _ = game.play(:ask)
+  expect game.moves == 11 and game.jars == jars
+}
+
+test "a size that's still open can't be struck out, even in advance" {
+  var game = three_and_five(:night)
+  four = Guess { jar: 1, size: 4 }
+  expect game.play(:strike([four])) == :struck([])
+  game.make(proof_of_five)
+  expect not game.is_struck(four)
+}
+
 test "a game that's played again from its acts is the same game, after each of them" (
   light: Light,
   seed: Int,

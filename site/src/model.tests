@@ -74,6 +74,9 @@ pub fn Model.play(edit self, act: Act) {
     :move(move) => if @real.after(move) != @real { @make(move) }
     :offer(jar, camel) => @offer(jar, camel)
     :chalk(guess) => @chalk(guess)
+    :strike(guesses) => for guess in guesses {
+      if not sizes_of(guess.jar, @worlds).has(guess.size) { @wrong_guesses.push(guess) }
+    }
     :ask => if not replace(edit @has_asked, true) { @moves += 1 }
   }
 }

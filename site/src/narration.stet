@@ -53,6 +53,8 @@ pub fn report_text(game: Game, report: Report) -> Text {
     :contradicted(guess) => struck_text(game, guess)
     :unproven(guess) =>
       "{jar_name(guess.jar)} might take {guess.size}, but the pours allow another size too."
+    :struck(guesses) =>
+      guesses.map(guess => "You struck out {guess.size} for {jar_name(guess.jar)}.").join(" ")
     :asked => "The guide says: “{advice_text(game)}”"
   }
 }
@@ -65,7 +67,7 @@ fn advice_text(game: Game) -> Text {
     :move(:pour(from, to)) => "Pour {jar_name(from)} into {jar_name(to)}."
     :offer(jar, camel) => "Take {jar_name(jar)} to {camel_name(camel)}."
     :chalk(guess) => "The clues leave only {guess.size} for {jar_name(guess.jar)}. Chalk it."
-    :ask => panic("she never advises asking her")
+    :strike(_) | :ask => panic("she never advises striking out, or asking her")
   }
 }
 
