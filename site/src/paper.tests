@@ -52,6 +52,12 @@ pub fn verdict_on_paper(well: Well, clue: Str, supposed: [Liters?]) -> Text {
   if not truths.has(true) { "fails" } else { rewritten(clue, supposed) }
 }
 
+// Whether one of the clues would have "fails" beside it, with just this size supposed.
+pub fn fails_on_paper(well: Well, clues: [Written], jar: Int, size: Liters) -> Bool {
+  supposed = List.filled_by(4, other => if other == jar { some(size) } else { none })
+  clues.any(clue => verdict_on_paper(well, clue.text, supposed) == "fails")
+}
+
 const letters: List<Text> = ["A", "B", "C", "D"]
 
 // How far the left side is above the right.

@@ -2,7 +2,8 @@
 import ./clue { Clue, SomeSizes, agrees, no_sizes, sets_in_range }
 import ./game { Game }
 import ./jars { Sizes, max_jars }
-import ./ledger { Ledger, explains }
+import ./ledger { Guess, Ledger, explains }
+import ./terms { Terms }
 
 // A clue, and the number from 1 of the pour that gave it.
 pub data Row { key pour: Int, clue: Clue }
@@ -88,6 +89,27 @@ pub proof fn real_sizes_never_fail(game: Game, supposed: SomeSizes, row: Row) {
   spec verdict = row.clue.verdict(game.ledger.terms, supposed)
   claim verdict is not some(:failing)
   claim if verdict is some(:leaving(rest)) { rest.holds_for(game.real_jars().sizes) }
+}
+
+// What "Strike out" would strike. Each size is tried by itself, since a clue that fails only for
+// several together doesn't say which of them is wrong.
+pub fn sizes_to_strike(game: Game, rows: [Row], supposed: SomeSizes) -> List<Guess> {
+  var guesses = List<Guess>()
+  for jar in 0..max_jars {
+    size = supposed[jar] else continue
+    guess = Guess { jar, size }
+    if not game.is_struck(guess) and fails_alone(guess, rows, game.ledger.terms) {
+      guesses.push(guess)
+    }
+  }
+
+  guesses
+}
+
+fn fails_alone(guess: Guess, rows: [Row], terms: Terms) -> Bool {
+  var alone = no_sizes
+  alone[guess.jar] = guess.size
+  rows.any(row => row.clue.verdict(terms, alone) is some(:failing))
 }
 
 fn news_rows(ledger: Ledger, chalked: SomeSizes) -> List<Row> {

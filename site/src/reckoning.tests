@@ -1,8 +1,9 @@
 import random
 import ./deal { Deal }
 import ./guide
+import ./jars { Liters }
 import ./notation { clue_text, statement_text, verdict_text }
-import ./paper { Written, clues_on_paper, sets_with, verdict_on_paper }
+import ./paper { Written, clues_on_paper, fails_on_paper, sets_with, verdict_on_paper }
 import ./rambler { ActCount, random_act }
 import ./reader { reads_true }
 import ./route { Well }
@@ -80,5 +81,35 @@ test "each verdict is the one that paper would give, and no real size makes a cl
       expect beside == verdict_on_paper(well, clue_text(row.clue), supposed)
       expect beside != "fails" or not agrees(real, supposed)
     }
+  }
+}
+
+test "the sizes to strike are those that paper would strike, and the game strikes them all" (
+  well: Well,
+  seed: Int,
+  acts: ActCount,
+) {
+  set_time_limit(120s)
+  var game = unsolved_game(well, seed, acts), rng = random.new(seed)
+  (terms, rows, clues) = (game.ledger.terms, slate_rows(game), slate_of(game))
+  real = Deal(terms, well.camels, seed).sizes
+  for _ in 0..4 {
+    var supposed = no_sizes, due = List<Guess>()
+    for jar in 1..well.jar_count {
+      if game.chalked_size(jar) is not none or rng.below(5) == 0 { continue }
+      size: Liters = if rng.below(4) == 0 {
+        real[jar]
+      } else {
+        rng.between(terms.least(jar), terms.most(jar))
+      }
+
+      supposed[jar] = size
+      is_unstruck = well.light == :night and not game.wrong_guesses.has(Guess { jar, size })
+      if is_unstruck and fails_on_paper(well, clues, jar, size) { due.push(Guess { jar, size }) }
+    }
+
+    expect sizes_to_strike(game, rows, supposed) == due
+    expect game.play(:strike(due)) == :struck(due)
+    expect due.all(guess => game.is_struck(guess) and guess.size != real[guess.jar])
   }
 }
