@@ -1,4 +1,4 @@
-import test_tabs { BrowserTab, css }
+import test_tabs { BrowserTab, css, open_tab }
 
 table jar_called(letter: u8) -> Str {
   'A'  => "Amber"
@@ -58,3 +58,21 @@ pub fn suppositions(tab: BrowserTab) -> Text {
 
   shown.join(", ")
 }
+
+pub fn at_well(well: Str, moves: Str) -> BrowserTab {
+  tab = open_tab("/")
+  travel_to(tab, well)
+  make(tab, moves)
+  tab
+}
+
+// Each clue, as a screen reader has it.
+pub fn clues(tab: BrowserTab) -> List<Text> { tab.texts(css(".slate li")) }
+
+pub fn chalk_blue(tab: BrowserTab, size: Int) {
+  tab.double_click("Blue {size}")
+  tab.click("Chalk {size} on Blue")
+}
+
+// These leave four clues on the slate at the Well of Stars.
+pub const four_clues = "+C CD DB CD DA AD +A AD DC AD BD +B BA BD"

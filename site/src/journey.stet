@@ -53,6 +53,16 @@ pub fn Journey.record(edit self, shown: Stop, latest: Visit) -> Bool {
   true
 }
 
+// A strike takes its jars' suppositions back, in the same save.
+pub fn Visit.after(take self, act: Act) -> Visit {
+  if act is :strike(guesses) {
+    for guess in guesses { @supposed[guess.jar] = none }
+  }
+
+  @acts.push(act)
+  self
+}
+
 pub fn Visit.supposing(self, supposed: SomeSizes) -> Visit { Visit { ..self, supposed } }
 
 // Saving what's supposed changes no game, pencil mark or star, even in a tab that has fallen

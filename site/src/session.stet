@@ -87,7 +87,7 @@ pub fn play(act: Act) -> News? {
   report = next.play(act)
   proved = next.chalk_marks().filter(mark => @game.chalked_size(mark.jar) is none)
   if next != @game {
-    latest = Visit { ..@visit, acts: @visit.acts + [act], stars: stars_of(next) }
+    latest = Visit { ..@visit.after(act), stars: stars_of(next) }
     if not save(@stop, latest) { return none }
   }
 

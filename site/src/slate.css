@@ -12,9 +12,9 @@
   font-variant-numeric: lining-nums;
 }
 
-header { display: flex; align-items: center; justify-content: space-between }
+header { display: flex; align-items: center; gap: 0.5rem }
 h2, p, ol, li { margin: 0 }
-h2 { font-size: 1.25rem }
+h2 { flex: 1; font-size: 1.25rem }
 ol { padding: 0; list-style: none }
 li { display: flex; align-items: baseline; gap: 0.5rem; line-height: 1.5rem }
 li + li { border-top: 1px solid #ffffff1f }

@@ -1,19 +1,26 @@
 // The slate, which has the clues that are needed, and on which sizes can be supposed.
 import ./clue { Verdict }
 import ./game { Game }
+import ./hand
 import ./jars { Jar }
 import ./names { glaze, jar_name }
 import ./notation { clue_text, verdict_text }
-import ./reckoning { Row, slate_rows }
+import ./reckoning { Row, sizes_to_strike, slate_rows }
 import ./session
 
 pub view Slate(game: Game) {
   live rows = slate_rows(game)
+  live failed = sizes_to_strike(game, @rows, session.supposed)
 
   <section class="slate dark" aria-label="Slate">
     <header>
       <h2>"Slate"</h2>
       <button class="small" on.click={session.rub_out()}>"Rub out"</button>
+      if game.light == :night {
+        <button class="small" disabled={@failed.is_empty()} on.click={hand.play(:strike(@failed))}>
+          "Strike out"
+        </button>
+      }
     </header>
     <div class="suppositions">
       <span class="lead" aria-hidden="true">"Suppose"</span>

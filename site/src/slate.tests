@@ -1,19 +1,12 @@
 import test_tabs { BrowserTab, css, open_blank_tab, open_tab, role }
-import ./helpers { holdings, make, message, suppose, suppositions, tally, travel_to }
+import ./helpers {
+  at_well, chalk_blue, clues, four_clues, holdings, make, message, suppose, suppositions, tally,
+  travel_to,
+}
 
 with test_tabs
 
 const nothing_yet = "Nothing to reckon with yet."
-
-fn at_well(well: Str, moves: Str) -> BrowserTab {
-  tab = open_tab("/")
-  travel_to(tab, well)
-  make(tab, moves)
-  tab
-}
-
-// Each clue, as a screen reader has it.
-fn clues(tab: BrowserTab) -> List<Text> { tab.texts(css(".slate li")) }
 
 fn verdicts(tab: BrowserTab) -> List<Text> {
   List.filled_by(
@@ -23,11 +16,6 @@ fn verdicts(tab: BrowserTab) -> List<Text> {
 }
 
 fn latest_line(tab: BrowserTab) -> Text { tab.texts(css(".statement"))[0] }
-
-fn chalk_blue(tab: BrowserTab, size: Int) {
-  tab.double_click("Blue {size}")
-  tab.click("Chalk {size} on Blue")
-}
 
 test "a sharper clue replaces an older one, and the slate goes with the last chalk mark" {
   set_time_limit(120s)
@@ -73,8 +61,6 @@ test "so is a size that a pour chalks by day" {
   expect latest_line(tab) == "2B < C" and tab.texts(css(".blue .chalked")) == ["4"]
   expect clues(tab) == ["Pour 4: C > 8"] and suppositions(tab) == ""
 }
-
-const four_clues = "+C CD DB CD DA AD +A AD DC AD BD +B BA BD"
 
 test "what's left of each clue is shown beside it, until it's rubbed out" {
   set_time_limit(120s)

@@ -12,7 +12,7 @@ with test_tabs
 type Change = poured | penciled | supposed | dealt_new_jars | traveled
 
 // There's one of these for each way in which the page saves a game.
-type Gesture = move | hint | pencil | suppose | rub_out | chalk | start_over | new_jars
+type Gesture = move | hint | pencil | suppose | rub_out | strike_out | chalk | start_over | new_jars
 
 fn saved_in(tab: BrowserTab) -> Journey {
   json.try_decode<Journey>(tab.stored(:local, "journey") else "") else panic("there's a save")
@@ -42,6 +42,11 @@ fn prepare(tab: BrowserTab, gesture: Gesture) -> Text {
     :rub_out => {
       suppose(tab, "Blue", "5")
       "Rub out"
+    }
+    :strike_out => {
+      make(tab, "BA -A BA")
+      suppose(tab, "Blue", "4")
+      "Strike out"
     }
     :chalk => {
       tab.double_click("Blue 4")
