@@ -55,6 +55,10 @@ view Rules() {
   <p>"Once every jar is chalked, bring each camel a jar that has exactly its ration."</p>
   <h3>"By night"</h3>
   <p>"You still get the statements, but you have to work out each size and chalk it yourself."</p>
+  <p>
+    "When a size that you suppose makes a clue fail by itself, “Strike out” on the slate strikes it "
+    "in the ledger, and takes it back for your next try. That's free, and chalks nothing."
+  </p>
   <h3>"Stars"</h3>
   <p>
     "Filling, emptying, pouring and serving each take a move, and so does a hint or a refused chalk "

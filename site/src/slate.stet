@@ -12,12 +12,23 @@ pub view Slate(game: Game) {
   live rows = slate_rows(game)
   live failed = sizes_to_strike(game, @rows, session.supposed)
 
-  <section class="slate dark" aria-label="Slate">
+  // The press disables the button, so a keyboard needs somewhere else to be. A pointer isn't sent
+  // to a select, which would take the shortcuts' keys, and might open a phone's picker.
+  fn strike_out(is_from_keyboard: Bool) {
+    jar = @failed.first()?.jar else return
+    hand.play(:strike(@failed))
+    if not is_from_keyboard { return }
+
+    // If the press was dropped, the other tab may have chalked that jar.
+    Window.focus(if session.game.chalked_size(jar) is none { "suppose-{jar}" } else { "slate" })
+  }
+
+  <section id="slate" class="slate dark" aria-label="Slate" tabindex="-1">
     <header>
       <h2>"Slate"</h2>
       <button class="small" on.click={session.rub_out()}>"Rub out"</button>
       if game.light == :night {
-        <button class="small" disabled={@failed.is_empty()} on.click={hand.play(:strike(@failed))}>
+        <button class="small" disabled={@failed.is_empty()} on.click={strike_out(event.click_count == 0)}>
           "Strike out"
         </button>
       }
@@ -45,6 +56,7 @@ view Supposition(game: Game, jar: Jar) {
   <label class={glaze(jar).name}>
     <span aria-hidden="true">{glaze(jar).letter}</span>
     <select
+      id="suppose-{jar}"
       aria-label="Suppose a size for {jar_name(jar)}"
       value={session.supposed[jar]}
       on.change={session.suppose(jar, value)}

@@ -1,5 +1,5 @@
 // Striking a size out from the slate.
-import test_tabs { BrowserTab, css, open_tab }
+import test_tabs { BrowserTab, css, open_tab, role }
 import ./helpers {
   at_well, chalk_blue, clues, four_clues, holdings, make, message, suppose, suppositions, tally,
   travel_to,
@@ -91,7 +91,9 @@ test "a size that the pours rule out can't be struck out unless one clue fails" 
   expect not tab.has_text(css(".slate"), "fails") and tab.is_disabled("Strike out")
   suppose(tab, "Blue", "13")
   expect clues(tab)[0] == "Pour 4: C = B + 7 fails"
-  tab.click("Strike out")
+  tab.focus("Suppose a size for Blue")
+  for name in ["shift+tab", each("enter", "space")] { tab.press(name) }
+  expect tab.is_focused("Suppose a size for Blue") and suppositions(tab) == ""
   expect struck(tab) == "B 13" and tally(tab) == "14 moves"
   expect note_on(tab, "Blue 13") == "Blue can't take 13. Pour 4 ruled that out."
 }
@@ -147,6 +149,21 @@ test "a strike's message replaces the reminder to pick up a jar" {
   tab = at_well("Moon Pool", "+A AB +A AB")
   tab.click("The well")
   strike_out(tab, "Blue", 4)
+}
+
+test "after a press by mouse or finger, the shortcuts still work" {
+  tab = at_well("Moon Pool", "+A AB +A AB")
+  suppose(tab, "Blue", "4")
+  if each(false, true) { tab.tap("Strike out") } else { tab.click("Strike out") }
+  expect struck(tab) == "B 4" and not tab.is_focused("Suppose a size for Blue")
+  for name in ["a", "f"] { tab.press(name) }
+  expect message(tab) == "You filled Amber at the well."
+}
+
+test "the rules mention the button" {
+  tab = open_tab("/")
+  tab.click("How to play")
+  expect tab.has_text(role(:dialog), "“Strike out”")
 }
 
 test "a day well has no such button" {

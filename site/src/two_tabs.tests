@@ -2,7 +2,9 @@
 // dropped for that reason is never dropped in silence.
 import json
 import test_tabs { BrowserTab, css, open_tab, role, wait }
-import ./helpers { holdings, make, message, not_done, suppose, suppositions, tally, travel_to }
+import ./helpers {
+  at_well, holdings, make, message, not_done, suppose, suppositions, tally, travel_to,
+}
 import ./journey { Journey, Visit }
 import ./ledger { Guess }
 import ./route { Well }
@@ -160,4 +162,15 @@ test "supposing in either tab leaves the message, and the jar in hand" {
   suppose(first, "Blue", "5")
   expect suppositions(second) == "B 5"
   expect message(first).starts_with("The guide says") and first.count(css(".held")) == 1
+}
+
+test "a strike by keyboard that's dropped leaves the focus on the slate, even if its jar is chalked" {
+  set_time_limit(120s)
+  tab = at_well("Jackal's Rest", "+B BC BA +B BA -C BC AB +A AB +A AB BA -C BC")
+  suppose(tab, "Blue", "12")
+  var newer = saved_in(tab)
+  newer.visits[:jackal] = newer.visit(:jackal).after(:chalk(Guess { jar: 1, size: 11 }))
+  tab.store(:local, "journey", json.encode(newer), is_heard: false)
+  tab.press_in("Strike out", "enter")
+  expect message(tab) == not_done and tab.is_focused(css(".slate"))
 }
