@@ -8,7 +8,7 @@ import ./guide
 import ./journey { Journey, Visit }
 import ./ledger { Guess }
 import ./model { Model, Pour, sizes_of }
-import ./paper { Written, clues_on_paper, verdict_on_paper }
+import ./paper { Written, clues_on_paper, fails_on_paper, verdict_on_paper }
 import ./rambler { random_act }
 import ./reader { read_sum, reads_true }
 import ./route { Well }
@@ -134,7 +134,8 @@ fn expect_slate(tab: BrowserTab, model: Model) {
     }
   }
 
-  rows = clues_on_paper(well, news, chalked).map(line => {
+  clues = clues_on_paper(well, news, chalked)
+  rows = clues.map(line => {
     beside = match verdict_on_paper(well, line.text, supposed) {
       "" => ""
       "holds" => " holds"
@@ -146,6 +147,15 @@ fn expect_slate(tab: BrowserTab, model: Model) {
   })
 
   expect tab.texts(css(".slate li")) == rows
+
+  expect tab.is_visible("Strike out") == (well.light == :night)
+  if well.light == :day { return }
+  can_strike = [1, 2, 3].any(
+    jar => supposed[jar] is some(size)
+      and not model.wrong_guesses.has(Guess { jar, size })
+      and fails_on_paper(well, clues, jar, size)
+  )
+  expect tab.is_disabled("Strike out") != can_strike
 }
 
 fn lesson_of(pour: Pour, is_scribe_asleep: Bool) -> Text {

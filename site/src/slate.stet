@@ -28,7 +28,11 @@ pub view Slate(game: Game) {
       <h2>"Slate"</h2>
       <button class="small" on.click={session.rub_out()}>"Rub out"</button>
       if game.light == :night {
-        <button class="small" disabled={@failed.is_empty()} on.click={strike_out(event.click_count == 0)}>
+        <button
+          class="small"
+          disabled={@failed.is_empty()}
+          on.click={strike_out(event.click_count == 0)}
+        >
           "Strike out"
         </button>
       }

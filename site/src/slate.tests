@@ -197,6 +197,26 @@ test "the whole slate is in sight with the whole picture, on a desk or a phone" 
   expect_in_sight(tab, 740.0)
 }
 
+test "they're in sight together after a strike too, even under its longest message" {
+  set_time_limit(120s)
+  (moves, count) =
+    each((four_clues, 4), ("+D +A DC CD DC +D AB DA DB BC AD +A DB -A CD -C BC -D CD +B BD", 5))
+  tab = open_blank_tab()
+  tab.add_touch_screen()
+  tab.visit("/")
+  travel_to(tab, "Well of Stars")
+  make(tab, moves)
+  for (jar, size) in [("Blue", "19"), ("Coral", "8"), ("Damson", "19")] { suppose(tab, jar, size) }
+  tab.press_in("Strike out", "enter")
+  expect message(tab)
+    == "You struck out 19 for Blue. You struck out 8 for Coral. You struck out 19 for Damson."
+  expect clues(tab).size == count and tab.bounding_box(css(".page")).y == 0.0
+  expect_in_sight(tab, 800.0)
+  tab.resize(360, 740)
+  tab.scroll_by(css(".message"), 0.0, tab.bounding_box(css(".message")).y)
+  expect_in_sight(tab, 740.0)
+}
+
 // The message stays at the top of the window, and would cover whatever is under it.
 fn expect_in_sight(tab: BrowserTab, window_height: F64) {
   words = tab.bounding_box(css(".message"))

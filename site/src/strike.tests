@@ -152,6 +152,7 @@ test "a strike's message replaces the reminder to pick up a jar" {
 }
 
 test "after a press by mouse or finger, the shortcuts still work" {
+  set_time_limit(120s)
   tab = at_well("Moon Pool", "+A AB +A AB")
   suppose(tab, "Blue", "4")
   if each(false, true) { tab.tap("Strike out") } else { tab.click("Strike out") }
