@@ -216,6 +216,14 @@ pub fn Game.play(edit self, act: Act) -> Report {
   // Offering an empty jar changes nothing at all, whichever camel it's taken to, and whenever.
   claim if act is :offer(jar, _) and old @jars.water[jar] == 0 { identical(self, old self) }
 
+  // Striking out never costs a move, shifts water or chalks a jar, and a paid hint stays paid.
+  claim if act is :strike(_) {
+    @moves == old @moves
+      and @jars == old @jars
+      and @is_chalked == old @is_chalked
+      and @is_hint_paid == old @is_hint_paid
+  }
+
   position = (@jars, @is_chalked)
   report = match act {
     :move(move) => @move_water(move)
@@ -382,4 +390,16 @@ pub fn Game.is_struck(self, guess: Guess) -> Bool {
 pub proof fn a_struck_size_has_its_line(game: Game, guess: Guess) {
   require game.ledger.terms.choices(guess.jar).has(guess.size) and game.is_struck(guess)
   claim game.ledger.line_against(guess) is not none
+}
+
+// Striking out strikes each of its sizes that the pours rule out, and no other size.
+pub proof fn a_strike_strikes_just_its_sizes(game: Game, guesses: List<Guess>, guess: Guess) {
+  claim game.then(:strike(guesses)).is_struck(guess)
+    == (game.is_struck(guess) or (guesses.has(guess) and not game.ledger.leaves_open(guess)))
+}
+
+// No act brings a struck size back.
+pub proof fn a_struck_size_stays_struck(game: Game, act: Act, guess: Guess) {
+  require game.is_struck(guess)
+  claim game.then(act).is_struck(guess)
 }

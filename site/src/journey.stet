@@ -55,6 +55,13 @@ pub fn Journey.record(edit self, shown: Stop, latest: Visit) -> Bool {
 
 // A strike takes its jars' suppositions back, in the same save.
 pub fn Visit.after(take self, act: Act) -> Visit {
+  claim result.acts == old @acts + [act]
+  claim (result.seed, result.penciled, result.stars) == (old @seed, old @penciled, old @stars)
+  claim every jar, size in result.supposed {
+    is_struck = act is :strike(guesses) and any guess in guesses { guess.jar == jar }
+    size == if is_struck { none } else { old @supposed[jar] }
+  }
+
   if act is :strike(guesses) {
     for guess in guesses { @supposed[guess.jar] = none }
   }

@@ -91,9 +91,25 @@ pub proof fn real_sizes_never_fail(game: Game, supposed: SomeSizes, row: Row) {
   claim if verdict is some(:leaving(rest)) { rest.holds_for(game.real_jars().sizes) }
 }
 
+// Whether this clue names the jar, and is false of every set in range that gives it this size.
+pub spec fn Row.cannot_hold_with(self, guess: Guess, terms: Terms) -> Bool {
+  @clue.letters.times[guess.jar] != 0 and every sizes: Sizes {
+    if terms.allows(sizes) and sizes[guess.jar] == guess.size { not @clue.holds_for(sizes) }
+  }
+}
+
 // What "Strike out" would strike. Each size is tried by itself, since a clue that fails only for
 // several together doesn't say which of them is wrong.
 pub fn sizes_to_strike(game: Game, rows: [Row], supposed: SomeSizes) -> List<Guess> {
+  claim every guess: Guess {
+    result.has(guess)
+      == (supposed[guess.jar] == guess.size
+        and not game.is_struck(guess)
+        and any row in rows { row.cannot_hold_with(guess, game.ledger.terms) })
+  }
+
+  claim every at in 1..result.size { result[at - 1].jar < result[at].jar }
+
   var guesses = List<Guess>()
   for jar in 0..max_jars {
     size = supposed[jar] else continue
@@ -106,7 +122,16 @@ pub fn sizes_to_strike(game: Game, rows: [Row], supposed: SomeSizes) -> List<Gue
   guesses
 }
 
+// Whatever is supposed, the button goes only for sizes that the pours rule out, and never by day.
+pub proof fn only_wrong_sizes_are_struck_out(game: Game, supposed: SomeSizes, guess: Guess) {
+  require sizes_to_strike(game, slate_rows(game), supposed).has(guess)
+  claim not game.ledger.leaves_open(guess) and game.real_jars().sizes[guess.jar] != guess.size
+  claim game.light == :night
+}
+
 fn fails_alone(guess: Guess, rows: [Row], terms: Terms) -> Bool {
+  claim result == any row in rows { row.cannot_hold_with(guess, terms) }
+
   var alone = no_sizes
   alone[guess.jar] = guess.size
   rows.any(row => row.clue.verdict(terms, alone) is some(:failing))
