@@ -23,7 +23,7 @@ Drag a jar, or press it and then press where it should go: the well to fill it, 
 - **A save that can't be read** starts a new journey, and the page says so until you dismiss the notice. Once the new journey is saved, the old text is kept under "journey.unread", and a reload doesn't bring the notice back. A tab that's already open keeps its journey if the save is damaged, and gives the notice if the save is removed.
 - **Two tabs** play one journey. A move, hint, pencil mark, supposition, strike, chalk mark or wipe is dropped if another tab has changed the game that it was meant for. The newer game is shown, and the message says that it wasn't done, until this tab has another message. A pencil mark or a supposition has none, and nor does the other tab's next move. A tab that only follows another's play doesn't say that, though it puts down any jar in hand.
 
-**A limit:** a browser that's killed can lose its last minute of play.
+**Limits:** a browser that's killed can lose its last minute of play. A build from before "Strike out" can't read a save that has a strike, and treats it as any save that can't be read.
 
 The brief left these open. A tie is reported as one, and two unknown jars may be the same size. No camel drinks until every jar is chalked. A guess that's right but unproven is refused. The ledger draws no conclusion from a camel's ration, though you may.
 
@@ -54,13 +54,16 @@ Sizes and amounts are whole numbers, by their types. These are **proved**:
 | Whatever you do, water comes only from the well, and goes only to the palm or a camel. A drink empties its own jar and no other. The ledger records just the moves that shifted water. | game.stet |
 | A thirsty camel drinks just when every size is chalked and the jar has its exact ration. The game is won just when every camel has had its ration. | game.stet |
 | The game gives out a size only when the pours leave no other. By day it's chalked at once. By night it's chalked when you name it, and it stays chalked. | game.stet |
-| The real size is never struck. By day, every size that contradicts the pours is struck. By night, such a size is struck just when you've been told that it's wrong, or have chalked its jar. Each struck size has a line that ruled it out. | game.stet |
+| The real size is never struck. By day, every size that contradicts the pours is struck. By night, such a size is struck just when you've been told that it's wrong, have struck it out, or have chalked its jar. Each struck size has a line that ruled it out, and no act brings it back. | game.stet |
+| Striking out never costs a move, shifts water or chalks a jar, and a paid hint stays paid. It strikes each of its sizes that the pours rule out, and no other. | game.stet |
 | Each act costs one move or none, as listed above. A hint about one position is paid for once. | game.stet |
 | Offering an empty jar never changes the game or its count of moves. | game.stet |
 | A game that's played again from a list of acts is what comes of playing each of them once, in order. | game.stet |
 | With the range and the chalked sizes, the slate's clues allow exactly the sets of sizes that the pours allow, and none can be spared. They're oldest first, and given the chalk, each says just what its pour's line does. | reckoning.stet |
 | Putting sizes into a clue, dividing it and rounding it never change which whole numbers fit. A clue has a verdict just when it names a supposed jar. It holds, fails or leaves a rest just as described above. | clue.stet |
 | While every supposed size is the real one, no clue fails, and what's left of one is true. A saved size in range counts as supposed just until its own jar is chalked. | reckoning.stet |
+| The sizes that are picked for "Strike out" are just the supposed ones that aren't struck and that fail a clue by themselves, in the jars' order. The pours rule each of them out, so none is real, and by day there are none. | reckoning.stet |
+| Adding an act to a saved game keeps its earlier acts and its pencil marks. A strike takes back its own jars' suppositions, and no others. | journey.stet |
 | Recording what's supposed changes no well's game, pencil marks or stars. | journey.stet |
 | From any position, every size can still be deduced, every ration measured and the game won. | plodder.stet, deal.stet |
 | If two games differ only in their real sizes, the same jars are empty and full, the same sizes are chalked and struck, the slate has the same clues, and the guide gives the same hint. Only a pour that shifts water can get a different answer. | secrecy.stet |
@@ -83,12 +86,13 @@ These are **only tested**:
 - A deal passes that check, no two of its camels have the same ration, and each well's first seed deals what it always has.
 - Par, and that nothing can be played after a win.
 - How statements and amounts are written out. Generated ones are read back, and worked out as a reader would.
-- Which of several sufficient sets of clues the slate keeps, that each is in its lowest terms, and how it's written out. On generated games at every well, the clues and verdicts are compared with a plain model that goes by the ledger's text.
+- Which of several sufficient sets of clues the slate keeps, that each is in its lowest terms, and how it's written out. On generated games at every well, the clues, the verdicts and the sizes to strike are compared with a plain model that goes by the ledger's text.
 - That the page saves each act that changes the game, has all the saved acts played again, and shows the result truly. readback.tests compares the jars, the tags, the ledger, the slate, the rations and the count of moves with a plain model, after each act of one whole game at each well.
 - That no gesture in a tab that has fallen behind changes a saved game, and that the tab says so. two_tabs.tests tries each way of saving.
 - That a lost save is announced, and which stars an older save is owed, by examples.
 - That the camels' names cover no ration, jar or other name, at each well, at 1280 by 800 and 360 by 740.
 - That supposing on the page is free and leaves the message alone, that its keys move no jar, and that a save from before the slate opens, by examples. That the slate is in sight with the picture is tried with four clues and with five, with and without a touch screen.
+- That "Strike out" is there only by night, is disabled with nothing to strike, and strikes the sizes that were picked. That they outlast a reload, travel and a second tab, where the focus goes, and that a save from before the button opens, by examples.
 - The page's sentences, that its message stays in sight, tapping, dragging, the keys, saving and playing in two tabs, by examples.
 
 No test listens to the sounds or to a screen reader, or watches the animations.
