@@ -23,7 +23,7 @@ Drag a jar, or press it and then press where it should go: the well to fill it, 
 - **A save that can't be read** starts a new journey, and the page says so until you dismiss the notice. Once the new journey is saved, the old text is kept under "journey.unread", and a reload doesn't bring the notice back. A tab that's already open keeps its journey if the save is damaged, and gives the notice if the save is removed.
 - **Two tabs** play one journey. A move, hint, pencil mark, supposition, strike, chalk mark or wipe is dropped if another tab has changed the game that it was meant for. The newer game is shown, and the message says that it wasn't done, until this tab has another message. A pencil mark or a supposition has none, and nor does the other tab's next move. A tab that only follows another's play doesn't say that, though it puts down any jar in hand.
 
-**Limits:** a browser that's killed can lose its last minute of play. A build from before "Strike out" can't read a save that has a strike, and treats it as any save that can't be read.
+**Limits:** a browser that's killed can lose its last minute of play. If two tabs save within a few milliseconds, one's change can be lost without a message. A build from before "Strike out" can't read a save that has a strike, and treats it as any save that can't be read.
 
 The brief left these open. A tie is reported as one, and two unknown jars may be the same size. No camel drinks until every jar is chalked. A guess that's right but unproven is refused. The ledger draws no conclusion from a camel's ration, though you may.
 
@@ -43,24 +43,24 @@ Every well has a slate to reckon on, by day and by night, until every size is ch
 
 ## The rules that it keeps
 
-Sizes and amounts are whole numbers, by their types. These are **proved**:
+Sizes and amounts are whole numbers, by their types. An *act* is a fill, an emptying, a pour, an offer to a camel, a hint, a chalk mark or a strike. A *set of sizes* gives one size to each jar. These are **proved**:
 
 | Rule | File in site/src |
 |-|-|
 | A pour never creates or loses water, and no jar holds more than its size. A pour's outcome says truly which jar ended up empty or full. Filling and emptying do just that, and no move touches a jar that it doesn't name. | jars.stet |
-| The sum that's kept for a jar's water is right for every set of sizes that's still possible. | algebra.stet, ledger.stet |
+| The amount that the ledger keeps for a jar's water, such as `B − 3`, is right for every set of sizes that's still possible. | algebra.stet, ledger.stet |
 | Within the range that you're told at the start, the ledger rules out a size when it contradicts the observed pours, and only then. | ledger.stet |
-| Each pour adds one line, which names its jars and its outcome, and never changes. Of the sets of sizes that were still possible, its statement is true of exactly those whose pour would have ended the same way. It lists just the sizes that it ruled out, and is news just when it ruled out some set. | ledger.stet |
+| Each pour adds one line, which names its jars and its outcome, and never changes. Of the sets of sizes that were still possible, its statement is true of exactly those whose pour would have ended the same way. It lists just the sizes that it ruled out, and counts as "Nothing new" just when it ruled out no set. | ledger.stet |
 | Whatever you do, water comes only from the well, and goes only to the palm or a camel. A drink empties its own jar and no other. The ledger records just the moves that shifted water. | game.stet |
 | A thirsty camel drinks just when every size is chalked and the jar has its exact ration. The game is won just when every camel has had its ration. | game.stet |
 | The game gives out a size only when the pours leave no other. By day it's chalked at once. By night it's chalked when you name it, and it stays chalked. | game.stet |
 | The real size is never struck. By day, every size that contradicts the pours is struck. By night, such a size is struck just when you've been told that it's wrong, have struck it out, or have chalked its jar. Each struck size has a line that ruled it out, and no act brings it back. | game.stet |
 | Striking out never costs a move, shifts water or chalks a jar, and a paid hint stays paid. It strikes each of its sizes that the pours rule out, and no other. | game.stet |
-| Each act costs one move or none, as listed above. A hint about one position is paid for once. | game.stet |
+| Each act costs one move or none, as listed above. Once a hint is paid for, it's free until water moves or a size is chalked. | game.stet |
 | Offering an empty jar never changes the game or its count of moves. | game.stet |
-| A game that's played again from a list of acts is what comes of playing each of them once, in order. | game.stet |
+| Rebuilding a game from its acts plays each of them once, in order. | game.stet |
 | With the range and the chalked sizes, the slate's clues allow exactly the sets of sizes that the pours allow, and none can be spared. They're oldest first, and given the chalk, each says just what its pour's line does. | reckoning.stet |
-| Putting sizes into a clue, dividing it and rounding it never change which whole numbers fit. A clue has a verdict just when it names a supposed jar. It holds, fails or leaves a rest just as described above. | clue.stet |
+| Putting sizes into a clue, dividing it and rounding it never change which whole numbers fit. A clue has a verdict just when it names a supposed jar. It holds or fails just as described above. If it does neither, what's left of it means the same as the clue, given the supposed sizes. | clue.stet |
 | While every supposed size is the real one, no clue fails, and what's left of one is true. A saved size in range counts as supposed just until its own jar is chalked. | reckoning.stet |
 | The sizes that are picked for "Strike out" are just the supposed ones that aren't struck and that fail a clue by themselves, in the jars' order. The pours rule each of them out, so none is real, and by day there are none. | reckoning.stet |
 | Adding an act to a saved game keeps its earlier acts and its pencil marks. A strike takes back its own jars' suppositions, and no others. | journey.stet |
@@ -68,14 +68,16 @@ Sizes and amounts are whole numbers, by their types. These are **proved**:
 | From any position, every size can still be deduced, every ration measured and the game won. | plodder.stet, deal.stet |
 | If two games differ only in their real sizes, the same jars are empty and full, the same sizes are chalked and struck, the slate has the same clues, and the guide gives the same hint. Only a pour that shifts water can get a different answer. | secrecy.stet |
 | The guide never advises a chalk mark or an offer that would be refused. | guide.stet |
-| A win earns the stars listed above for its moves and par. A game is recorded just when the caravan's well and its saved game are the ones that the caller says it showed. That never lowers any well's stars, and changes no other well. Giving stars back never lowers them, and changes nothing else. | journey.stet |
+| A win earns the stars listed above for its moves and par. | journey.stet |
+| A change to a game is accepted just when the save still has the well and the game that the change was meant for. It never lowers any well's stars, and changes no other well. Giving back stars that an empty offer cost never lowers them, and changes nothing else. | journey.stet |
 | The seed that's chosen for New jars deals other sizes. | route.stet |
 
 **Where the proofs stop:**
 
 - They're about calls that return. Only the proof that a game can be won also shows that its calls end, and that they don't panic, unless a 64-bit count overflows.
-- That proof follows a slow player of its own, and not the guide.
+- That proof uses a slow method of its own, so it doesn't show that the guide's hints win.
 - They stop at the values that the page is given. None is about what it draws, which act a gesture makes, or what it saves.
+- They say what a clue means, and not how simple it is. So they don't show that a chalked or supposed size has taken its letter's place.
 - The rations and par are worked out from the real sizes, so they do tell you something about them. The proof of secrecy compares games that have the same rations, and leaves par out.
 - The search for rations isn't proved. That each of the well's camels has a recipe that works is **checked at each deal**, which would otherwise panic. New jars tries seeds until one deals other sizes.
 - Nor is it proved that the guide finds a hint. That she has one until the game is won is **checked on every call**.
@@ -86,7 +88,7 @@ These are **only tested**:
 - A deal passes that check, no two of its camels have the same ration, and each well's first seed deals what it always has.
 - Par, and that nothing can be played after a win.
 - How statements and amounts are written out. Generated ones are read back, and worked out as a reader would.
-- Which of several sufficient sets of clues the slate keeps, that each is in its lowest terms, and how it's written out. On generated games at every well, the clues, the verdicts and the sizes to strike are compared with a plain model that goes by the ledger's text.
+- Which of several sufficient sets of clues the slate keeps, that the chalked and supposed sizes are put in, that each clue is in its lowest terms, and how it's written out. On generated games at every well, the clues, the verdicts and the sizes to strike are compared with a plain model that goes by the ledger's text.
 - That the page saves each act that changes the game, has all the saved acts played again, and shows the result truly. readback.tests compares the jars, the tags, the ledger, the slate, the rations and the count of moves with a plain model, after each act of one whole game at each well.
 - That no gesture in a tab that has fallen behind changes a saved game, and that the tab says so. two_tabs.tests tries each way of saving.
 - That a lost save is announced, and which stars an older save is owed, by examples.
