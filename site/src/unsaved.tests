@@ -1,0 +1,86 @@
+// What becomes of moves and stars that couldn't be saved.
+import test_tabs { BrowserTab, css, open_tab, role }
+import ./helpers { holdings, make, opening, serve, tally, travel_to }
+
+with test_tabs
+
+fn has_notice(tab: BrowserTab) -> Bool {
+  tab.texts(role(:alert))
+    .any(text => text.contains("Your changes couldn't be saved on this device."))
+}
+
+fn stars(tab: BrowserTab) -> List<Text> { tab.texts(css(".trail .stars")) }
+
+fn with_one_unsaved_move() -> BrowserTab {
+  tab = open_tab("/")
+  tab.set_storage_full(true)
+  make(tab, "+A")
+  expect has_notice(tab)
+  tab.click("Dismiss")
+  tab
+}
+
+fn with_unsaved_win() -> BrowserTab {
+  tab = with_one_unsaved_move()
+  make(tab, "AB +A AB -B AB +A AB")
+  expect not has_notice(tab)
+  serve(tab, "Blue", "Zahra")
+  tab
+}
+
+fn fill_blue_in_another_tab() {
+  second = open_tab("/")
+  make(second, "+B")
+  expect helpers.message(second) == "You filled Blue at the well."
+  second.close()
+}
+
+test "another tab's journey replaces the moves that weren't saved, and saving goes on from there" {
+  set_time_limit(120s)
+  tab = with_one_unsaved_move()
+  tab.set_storage_full(false)
+  fill_blue_in_another_tab()
+  expect holdings(tab) == ["0 liters", "B liters"] and tally(tab) == "1 move"
+  tab.click("Start over")
+  tab.click("Wipe it")
+  make(tab, opening)
+  serve(tab, "Blue", "Zahra")
+  tab.reload()
+  expect tab.texts(css(".award")) == ["★★★"] and stars(tab)[0] == "★★★"
+  travel_to(tab, "Lone Palm")
+  make(tab, "+A")
+  tab.reload()
+  expect tally(tab) == "1 move"
+}
+
+test "a win that isn't saved brings the notice back" {
+  set_time_limit(120s)
+  expect has_notice(with_unsaved_win())
+}
+
+test "stars that were earned while saves failed are kept, whichever tab's game is" {
+  set_time_limit(120s)
+  tab = with_unsaved_win()
+  tab.set_storage_full(false)
+  has_second_tab = each(true, false)
+  if has_second_tab { fill_blue_in_another_tab() }
+  travel_to(tab, "Lone Palm")
+  make(tab, "+A")
+  expect not has_notice(tab)
+  tab.reload()
+  expect tally(tab) == "1 move" and stars(tab)[..2] == ["★★★", "☆☆☆"]
+  travel_to(tab, "Town Gate")
+  if has_second_tab {
+    expect holdings(tab) == ["0 liters", "B liters"] and tally(tab) == "1 move"
+  } else {
+    expect tab.is_visible("The caravan is watered") and tally(tab) == "9 moves"
+  }
+}
+
+test "a win is there after a reload, if there's room by then" {
+  set_time_limit(120s)
+  tab = with_unsaved_win()
+  tab.set_storage_full(false)
+  tab.reload()
+  expect stars(tab)[0] == "★★★" and tally(tab) == "9 moves"
+}
