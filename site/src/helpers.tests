@@ -1,4 +1,4 @@
-import test_tabs { BrowserTab, css, open_tab }
+import test_tabs { BrowserTab, css, open_tab, role }
 
 table jar_called(letter: u8) -> Str {
   'A'  => "Amber"
@@ -33,6 +33,11 @@ pub fn message(tab: BrowserTab) -> Text { tab.texts(css(".message")).join("") }
 pub fn tally(tab: BrowserTab) -> Text { tab.texts(css(".tally")).join("") }
 pub fn holdings(tab: BrowserTab) -> List<Text> { tab.texts(css(".holding")) }
 pub fn travel_to(tab: BrowserTab, well: Str) { tab.click(css(".place", text: well)) }
+
+pub fn has_notice(tab: BrowserTab) -> Bool {
+  notice = "Your changes couldn't be saved on this device."
+  tab.texts(role(:alert)).any(text => text.contains(notice))
+}
 
 pub fn serve(tab: BrowserTab, jar: Str, camel: Str) {
   tab.click("{jar} jar")

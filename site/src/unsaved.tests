@@ -1,13 +1,8 @@
 // What becomes of moves and stars that couldn't be saved.
-import test_tabs { BrowserTab, css, open_tab, role }
-import ./helpers { holdings, make, opening, serve, tally, travel_to }
+import test_tabs { BrowserTab, css, open_tab }
+import ./helpers { has_notice, holdings, make, opening, serve, tally, travel_to }
 
 with test_tabs
-
-fn has_notice(tab: BrowserTab) -> Bool {
-  tab.texts(role(:alert))
-    .any(text => text.contains("Your changes couldn't be saved on this device."))
-}
 
 fn stars(tab: BrowserTab) -> List<Text> { tab.texts(css(".trail .stars")) }
 
