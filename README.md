@@ -21,6 +21,8 @@ Drag a jar, or press it and then press where it should go: the well to fill it, 
 - **Start over** keeps the jars, and **New jars** deals others. A replay can earn stars, since finding a shorter way is part of the riddle. There's no undo, since a pour can't be unseen.
 - **The browser saves** each well's best stars, and its game as a seed and your acts. The game that you see is what comes of playing all of those acts, in order.
 - **A save that can't be read** starts a new journey, and the page says so until you dismiss the notice. Once the new journey is saved, the old text is kept under "journey.unread", and a reload doesn't bring the notice back. A tab that's already open keeps its journey if the save is damaged, and gives the notice if the save is removed.
+- **If a save fails,** as on full storage, a notice says so, and you can play on. Once it's dismissed, each win that isn't saved brings it back. When there's room, the unsaved moves are saved with your next act, or as you reload or leave the page, and the notice goes. That's so even if the save was removed or damaged meanwhile.
+- **If another tab saves first,** its journey replaces the unsaved moves, at once or at your next act, and saving goes on from there. The stars that they earned are kept.
 - **Two tabs** play one journey. A move, hint, pencil mark, supposition, strike, chalk mark or wipe is dropped if another tab has changed the game that it was meant for. The newer game is shown, and the message says that it wasn't done, until this tab has another message. A pencil mark or a supposition has none, and nor does the other tab's next move. A tab that only follows another's play doesn't say that, though it puts down any jar in hand.
 
 **Limits:** a browser that's killed can lose its last minute of play. If two tabs save within a few milliseconds, one's change can be lost without a message. A build from before "Strike out" can't read a save that has a strike, and treats it as any save that can't be read.
@@ -70,6 +72,7 @@ Sizes and amounts are whole numbers, by their types. An *act* is a fill, an empt
 | The guide never advises a chalk mark or an offer that would be refused. | guide.stet |
 | A win earns the stars listed above for its moves and par. | journey.stet |
 | A change to a game is accepted just when the save still has the well and the game that the change was meant for. It never lowers any well's stars, and changes no other well. Giving back stars that an empty offer cost never lowers them, and changes nothing else. | journey.stet |
+| Taking another tab's journey with this tab's stars gives each well the better of the two, and changes nothing else in that journey. | journey.stet |
 | The seed that's chosen for New jars deals other sizes. | route.stet |
 
 **Where the proofs stop:**
@@ -91,6 +94,7 @@ These are **only tested**:
 - Which of several sufficient sets of clues the slate keeps, that the chalked and supposed sizes are put in, that each clue is in its lowest terms, and how it's written out. On generated games at every well, the clues, the verdicts and the sizes to strike are compared with a plain model that goes by the ledger's text.
 - That the page saves each act that changes the game, has all the saved acts played again, and shows the result truly. readback.tests compares the jars, the tags, the ledger, the slate, the rations and the count of moves with a plain model, after each act of one whole game at each well.
 - That no gesture in a tab that has fallen behind changes a saved game, and that the tab says so. two_tabs.tests tries each way of saving.
+- That saving goes on after a failure, keeps the stars and the other tab's game, and gives the notice. storage_walk.tests compares the page and the save with a plain model, after each step of six random walks.
 - That a lost save is announced, and which stars an older save is owed, by examples.
 - That the camels' names cover no ration, jar or other name, at each well, at 1280 by 800 and 360 by 740.
 - That supposing on the page is free and leaves the message alone, that its keys move no jar, and that a save from before the slate opens, by examples. That the slate is in sight with the picture is tried with four clues and with five, with and without a touch screen.
@@ -107,4 +111,4 @@ model.tests is the plain model of a game, paper.tests is that of the slate, and 
 
 A game is saved as its seed and its acts. So a change to deal.stet, to the order of the search in recipes.stet, to a row of route.stet or to Stet's `random` can change the jars or rations in games that are already saved. route.tests pins each well's first deal, to give warning of that.
 
-The page uses Stet's look, icons, tabs, dialogs, toasts, tooltips and shortcuts. It leaves out extra/data_table, since the ledger and the slate are lists in one fixed order, with nothing to sort or filter. A size is supposed with the browser's own select, and not menus or a combobox, since a dozen plain numbers need no markup or search. Only a lost save gets a toast, since a pour's result has to stay up while you think.
+The page uses Stet's look, icons, tabs, dialogs, toasts, tooltips and shortcuts. It leaves out extra/data_table, since the ledger and the slate are lists in one fixed order, with nothing to sort or filter. A size is supposed with the browser's own select, and not menus or a combobox, since a dozen plain numbers need no markup or search. Only a lost save gets a toast, since a pour's result has to stay up while you think. The notice of a failed save is the page's own, since it has to go when saving works again, which a plain toast can't, and come back at a win, which the slot's can't.

@@ -21,6 +21,24 @@ h1 { margin: 0; font-size: clamp(1.25rem, 4vw, 1.7rem) }
   font-variant-numeric: lining-nums;
 }
 
+.unsaved {
+  position: fixed;
+  inset: auto 0 1rem;
+  z-index: 2;
+  display: flex;
+  align-items: center;
+  gap: 0.8rem;
+  width: fit-content;
+  max-width: calc(100% - 1rem);
+  margin: 0 auto;
+  padding: 0.6rem 1rem;
+  border: 1px solid transparent;
+  border-radius: var(--radius);
+  background: var(--foreground);
+}
+
+.unsaved p { margin: 0; color: var(--background) }
+
 /* With the desk below the yard, the message has to follow it there. */
 @media (width < 60rem) {
   .yard { display: contents }

@@ -29,6 +29,7 @@ view Page() {
         <Camp key="{session.well.name} {session.seed}"/>
       </tabs.Panel>
     </main>
+    if session.has_unsaved_notice { <UnsavedNotice/> }
     <dialog.ConfirmDialog/>
     <toasts.ToastList/>
     <tooltips.Tooltips/>
@@ -44,6 +45,13 @@ view Masthead() {
     <SoundSwitch/>
     <Help/>
   </header>
+}
+
+view UnsavedNotice() {
+  <div class="unsaved" role="alert">
+    <p>"Your changes couldn't be saved on this device."</p>
+    <button class="small" on.click={session.dismiss_notice()}>"Dismiss"</button>
+  </div>
 }
 
 view Camp() {

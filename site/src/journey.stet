@@ -119,6 +119,28 @@ pub fn Journey.award(edit self, well: Well, stars: Stars) {
   @visits[well] = Visit { ..@visit(well), stars: max(stars, @visit(well).stars) }
 }
 
+// Each well gets the better of the two journeys' stars, and keeps all else.
+pub fn Journey.with_stars_of(take self, other: Journey) -> Journey {
+  claim result.at == old @at
+  claim every well: Well {
+    result.visit(well)
+      == Visit { ..old @visit(well), stars: max(old @visit(well).stars, other.visit(well).stars) }
+  }
+
+  for at, well in Well.all {
+    invariant @at == old @at
+    invariant every place: Well {
+      earned = if Int(place) < at { other.visit(place).stars } else { 0 }
+      @visit(place) == Visit { ..old @visit(place), stars: max(old @visit(place).stars, earned) }
+    }
+
+    stars = other.visit(well).stars
+    if stars > @visit(well).stars { @award(well, stars) }
+  }
+
+  self
+}
+
 pub fn stars_for(moves: Int, par: Int) -> Stars {
   claim result >= 1 and (result == 3) == (moves <= par)
   claim if par >= 0 { (result >= 2) == (2 * moves <= 3 * par) }

@@ -1,4 +1,5 @@
 // The journey, and the game at the well where the caravan stands.
+import json
 import storage
 import widgets/toasts
 import ./clue { no_sizes }
@@ -24,7 +25,17 @@ var reported: Stop? = none
 // next move, which may come before the player has read it.
 pub var has_dropped = false
 
-live saved = storage.slot("journey", Journey {}, on.outside_change: catch_up())
+const save_key = "journey"
+
+// The slot's own notice can't be brought back once it's dismissed, so the page draws one.
+live saved = storage.slot(save_key, Journey {}, shows_notice: false, on.outside_change: catch_up())
+var is_notice_dismissed = false
+pub live has_unsaved_notice = @saved.has_failed and not @is_notice_dismissed
+
+// After a failed save, the slot doesn't hear other tabs. They're watched for any change to the text
+// that was in storage then.
+var text_at_failure: Text? = none
+live other_tabs = storage.watch(save_key, on.outside_change: rejoin())
 
 pub live well = @saved.value.at
 pub live stop = Stop { well: @well, visit: @visit }
@@ -38,7 +49,7 @@ pub live stars = stars_of(@game)
 pub live places = Layout { jar_count: @game.jar_count(), camel_count: @game.rations().size }
 
 live visit = @saved.value.visit(@well)
-live unsupposed = Stop { well: @well, visit: @visit.supposing(no_sizes) }
+live played = Stop { well: @well, visit: Visit { ..@visit, supposed: no_sizes, stars: 0 } }
 live dealt = @well.deal(@seed)
 
 pub live message = match @news {
@@ -57,8 +68,8 @@ task check_the_save {
 
 // An open tab keeps its journey if the save is damaged, but starts afresh if it's removed.
 fn catch_up() {
-  // Supposing leaves the message alone, even if it's done in another tab.
-  if @reported != @unsupposed { @news = none }
+  // Another tab that only supposes a size, or hands in its stars, leaves the message alone.
+  if @reported != @played { @news = none }
   if @saved.found is none { tell_of_loss() }
 }
 
@@ -67,10 +78,51 @@ fn tell_of_loss() {
   toasts.show(text, kind: :error, duration: 0s)
 }
 
+// Every change to the journey goes through here.
+fn change<R: Owned>(make_change: pure fn(edit Journey) -> R) -> R {
+  rejoin()
+  answer = @saved.change(make_change)
+  note_save()
+  answer
+}
+
+// A slot that has failed won't change a save that has changed since, even when there's room. So
+// another tab's journey replaces this tab's unsaved moves, and gets its stars. A save that's been
+// removed or damaged has nothing to replace them with.
+fn rejoin() {
+  if not @saved.has_failed { return }
+  text = Storage.get(:local, save_key)
+  if text == @text_at_failure { return }
+  newer = if text is some(found) { json.try_decode<Journey>(found) } else { none }
+  @saved.set(newer?.with_stars_of(@saved.value) else @saved.value)
+  note_save()
+  catch_up()
+}
+
+fn note_save() {
+  if @saved.has_failed {
+    @text_at_failure = Storage.get(:local, save_key)
+  } else {
+    @is_notice_dismissed = false
+  }
+}
+
+pub fn dismiss_notice() { @is_notice_dismissed = true }
+
+// There may be room by now, and no later gesture to find that out.
+task save_on_leaving {
+  run while @saved.has_failed
+
+  loop {
+    await Window.wait_for(["pagehide"])
+    change(_ => {})
+  }
+}
+
 task give_back_stars {
   for place in Well.all {
     owed = @saved.value.stars_owed(place) else continue
-    @saved.change(journey => journey.award(place, owed))
+    change(journey => journey.award(place, owed))
   }
 }
 
@@ -89,10 +141,14 @@ pub fn play(act: Act) -> News? {
   if next != @game {
     latest = Visit { ..@visit.after(act), stars: stars_of(next) }
     if not save(@stop, latest) { return none }
+  } else if @saved.has_failed {
+    // Even an act that changes nothing has to find out if the unsaved moves have been replaced.
+    if not save(@stop, @visit) { return none }
   }
 
+  if next.is_won() { @is_notice_dismissed = false }
   @has_dropped = false
-  @reported = @unsupposed
+  @reported = @played
   @news = News { report, proved }
   @news
 }
@@ -100,7 +156,7 @@ pub fn play(act: Act) -> News? {
 pub fn toggle_pencil(guess: Guess) {
   others = @penciled.filter(other => other != guess)
   marks = if @penciled.has(guess) { others } else { others + [guess] }
-  if save(@stop, Visit { ..@visit, penciled: marks }) { @reported = @unsupposed }
+  if save(@stop, Visit { ..@visit, penciled: marks }) { @reported = @played }
 }
 
 // With none, this takes the jar's supposed size back.
@@ -113,7 +169,7 @@ pub fn suppose(jar: Jar, size: Liters?) {
 pub fn rub_out() { _ = save(@stop, @visit.supposing(no_sizes)) }
 
 pub fn travel_to(place: Well) {
-  @saved.change(journey => journey.at = place)
+  change(journey => journey.at = place)
   @has_dropped = false
   @news = none
 }
@@ -128,7 +184,7 @@ pub fn forget_drop() { @has_dropped = false }
 
 // If it's refused, the tab now shows the newer game, and says so.
 fn save(shown: Stop, latest: Visit) -> Bool {
-  is_recorded = @saved.change(journey => journey.record(shown, latest))
+  is_recorded = change(journey => journey.record(shown, latest))
   if not is_recorded { @has_dropped = true }
   is_recorded
 }

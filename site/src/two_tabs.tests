@@ -130,14 +130,15 @@ test "word of a dropped gesture replaces any message, and stays until the next" 
   expect message(tab).starts_with(next)
 }
 
-test "a move that couldn't be saved isn't dropped in silence when another tab saves" {
+test "a move that couldn't be saved is announced, and gives way when another tab saves" {
   tab = open_tab("/")
   travel_to(tab, "Moon Pool")
   tab.set_storage_full(true)
   make(tab, "+B")
   tab.set_storage_full(false)
-  change_behind(tab, :penciled, is_heard: true)
   expect tally(tab) == "1 move" and tab.has_text(role(:alert), "couldn't be saved")
+  change_behind(tab, :penciled, is_heard: true)
+  expect tally(tab) == "0 moves" and tab.texts(css(".penciled")) == ["12"]
 }
 
 test "a supposed size that was dropped isn't left showing" {
