@@ -4,6 +4,7 @@ A pouring riddle in which you first have to work out how large the jars are. Onl
 
     stet run --watch    # serves it at http://127.0.0.1:8080
     stet test           # needs Node 22.15 or later, and Chromium
+    stet test --scripts # also runs those in test/, which need Python 3.10 or later
     stet prove
     stet release        # writes the site to site/dist
 
@@ -17,7 +18,7 @@ Drag a jar, or press it and then press where it should go: the well to fill it, 
 - **Par** is the number of moves that the guide takes, going only by the ledger. It's shown from the start. She isn't perfect, so she can be beaten. Par earns three stars, up to half as many moves again earns two, and any other win earns one.
 - **A move** is a fill, an emptying, a pour, a drink, a wrong ration, a hint or a refused chalk mark. Trying a move that would shift no water is free, and so is hearing a hint again, until water has moved or a size has been chalked.
 - **Offering an empty jar is free,** and changes nothing: the camel doesn't spit, and a hint stays paid for. You're told that the jar has nothing to offer, unless the camel has had enough or a size is still to be chalked. A saved game that paid for such an offer gets the move back, and any star that it cost.
-- **Each camel wears its name,** before and after it drinks.
+- **Each camel wears its name,** before and after it drinks. Wherever it's drawn, standing or sitting, it gets a jar that's pressed, tapped or dropped there, and it's the one that lights up. Where two overlap, that's the one in front. A near miss goes to the camel that's within a few pixels, or else to the one whose column of sand and sky it's in.
 - **Start over** keeps the jars, and **New jars** deals others. A replay can earn stars, since finding a shorter way is part of the riddle. There's no undo, since a pour can't be unseen.
 - **The browser saves** each well's best stars, and its game as a seed and your acts. The game that you see is what comes of playing all of those acts, in order.
 - **A save that can't be read** starts a new journey, and the page says so until you dismiss the notice. Once the new journey is saved, the old text is kept under "journey.unread", and a reload doesn't bring the notice back. A tab that's already open keeps its journey if the save is damaged, and gives the notice if the save is removed.
@@ -96,6 +97,7 @@ These are **only tested**:
 - That no gesture in a tab that has fallen behind changes a saved game, and that the tab says so. two_tabs.tests tries each way of saving.
 - That saving goes on after a failure, keeps the stars and the other tab's game, and gives the notice. storage_walk.tests compares the page and the save with a plain model, after each step of six random walks.
 - That a lost save is announced, and which stars an older save is owed, by examples.
+- That a jar goes to the camel that it's taken to. test/camels.py tries points all round the outlines of three camels, standing and sitting, by press and drag at 1280 by 800, and by tap at 360 by 740.
 - That the camels' names cover no ration, jar or other name, at each well, at 1280 by 800 and 360 by 740.
 - That supposing on the page is free and leaves the message alone, that its keys move no jar, and that a save from before the slate opens, by examples. That the slate is in sight with the picture is tried with four clues and with five, with and without a touch screen.
 - That "Strike out" is there only by night, is disabled with nothing to strike, and strikes the sizes that were picked. That they outlast a reload, travel and a second tab, where the focus goes, and that a save from before the button opens, by examples.

@@ -4,7 +4,7 @@ import ./jars { Liters }
 import ./names { camel_name }
 
 pub view Dromedary(camel: Camel, ration: Liters, is_thirsty: Bool) {
-  <g class="camel camel-{camel}" class.watered={not is_thirsty}>
+  <g class="camel camel-{camel}" class.watered={not is_thirsty} data-camel="{camel}">
     <ellipse class="shadow" rx="70" ry="9"/>
     <g class="legs">
       <path class="leg far" d="M-16 -84 l5 42 l-1 39 h-7 M32 -84 l2 40 l-7 41 h-7"/>
@@ -24,7 +24,6 @@ pub view Dromedary(camel: Camel, ration: Liters, is_thirsty: Bool) {
       <path class="tassels" d="M-23 -93 Q5 -86 36 -93"/>
       <path class="leg far folded" d="M-22 -76 L-50 -69 H-18 M46 -80 L24 -69 H56"/>
       <Head is_thirsty={is_thirsty}/>
-      // The plate is within this camel's button, so a jar that's taken to a name gets to its owner.
       <g transform="translate(-11 -88)">
         <rect class="plate" x="-55" y="-20" width="110" height="40" rx="12"/>
         <text class="name" y="11">{camel_name(camel)}</text>

@@ -9,7 +9,14 @@ import ./sound
 // slips just as far when the picture is small.
 const drag_pixels = 15.0
 
-data Grip { jar: Jar, pointer: Int, start: Point, at: Point, is_drag: Bool = false }
+data Grip {
+  jar: Jar,
+  pointer: Int,
+  start: Point,
+  at: Point,
+  over: Spot? = none,
+  is_drag: Bool = false,
+}
 
 pub var held: Jar? = none
 var grip: Grip? = none
@@ -29,11 +36,8 @@ pub live drag_offset: Point? = if @grip is some(grip) and grip.is_drag {
   none
 }
 
-pub live hovered: Spot? = if @grip is some(grip) and grip.is_drag {
-  session.places.spot_at(grip.at)
-} else {
-  none
-}
+// What would get the jar that's being dragged.
+pub live hovered: Spot? = @grip?.over
 
 // The game can also change under the player's hand, as when another tab makes a move.
 task let_go {
@@ -67,18 +71,18 @@ pub fn click(spot: Spot, is_from_keyboard: Bool) {
   if is_from_keyboard or not @has_dragged { touch(spot) }
 }
 
-pub fn press(spot: Spot, pointer: Int, at: Point) {
+pub fn press(spot: Spot?, pointer: Int, at: Point) {
   if @grip is some(grip) and grip.pointer != pointer { return }
   @has_dragged = false
-  if spot is :jar(jar) { @grip = Grip { jar, pointer, start: at, at } }
+  if spot is some(:jar(jar)) { @grip = Grip { jar, pointer, start: at, at } }
 }
 
-pub fn move(pointer: Int, at: Point, units_per_pixel: F64) {
+pub fn move(pointer: Int, at: Point, over: Spot?, units_per_pixel: F64) {
   if @grip is some(grip) and grip.pointer == pointer {
     pixels = at.minus(grip.start).length() / units_per_pixel
     if not grip.is_drag and pixels < drag_pixels { return }
     (@held, @has_dragged, @lacks_jar) = (grip.jar, true, false)
-    @grip = Grip { ..grip, at, is_drag: true }
+    @grip = Grip { ..grip, at, over, is_drag: true }
   }
 }
 

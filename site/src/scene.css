@@ -6,7 +6,8 @@
   container-type: inline-size;
 }
 
-svg { display: block; width: 100% }
+svg { display: block; width: 100%; -webkit-tap-highlight-color: transparent }
+.on-camel { cursor: pointer }
 
 .jar.held { translate: 0 -20px; filter: drop-shadow(0 0 7px #fff) }
 .jar.away { translate: none; filter: none; opacity: 0.25 }

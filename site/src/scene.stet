@@ -16,8 +16,16 @@ pub view Scene(game: Game) {
   // A jar that's on the move is drawn last, so that it passes in front of the others.
   live jars = List.filled_by(game.jar_count(), jar => jar).sorted_by(jar => @trip?.jar == jar)
 
-  <div id="scene" class="scene">
-    <svg viewBox="0 0 {layout.width} {layout.height}" aria-hidden="true">
+  <div id="scene" class="scene" on.pointerleave={spots.leave()}>
+    <svg
+      viewBox="0 0 {layout.width} {layout.height}"
+      role="presentation"
+      aria-hidden="true"
+      class.on-camel={spots.pointed is not none and not game.is_won()}
+      on.click={spots.click(event, none)}
+      on.pointerdown={spots.press(event, none)}
+      on.pointermove={spots.move(event)}
+    >
       <Outlines/>
       <scenery.Desert light={game.light}/>
       <scenery.Palm/>

@@ -28,5 +28,5 @@
 }
 
 @media (hover: hover) {
-  .spot:hover:has(.verb) { background: #ffffff38 }
+  .pointed:has(.verb) { background: #ffffff38 }
 }

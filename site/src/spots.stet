@@ -1,10 +1,20 @@
-// Clear buttons that lie over the picture, one for each thing that can be touched.
+// Clear buttons that lie over the picture, one for each thing that can be touched. A camel is wider
+// than its button, and reaches under the next one's, so a pointer goes by what's drawn there.
+import browser
+import math { pi }
 import page
+import ./game { Camel }
 import ./hand
 import ./layout { Layout, Point, Spot, height, width }
 import ./names { camel_name, jar_name }
 import ./narration { liters_text }
 import ./session
+
+// How far beside a camel a pointer may be, in the picture's units, and still be taken to be on it.
+const near_misses = [0.0, 4.0, 8.0]
+
+// What a click would go to, where the mouse is now.
+pub var pointed: Spot? = none
 
 pub view SpotButtons(places: Layout) {
   for at, spot in places.spots() key at {
@@ -13,6 +23,7 @@ pub view SpotButtons(places: Layout) {
       class="plain spot"
       class.movable={spot is :jar(_)}
       class.hovered={hand.hovered == spot}
+      class.pointed={@pointed == spot and hand.drag_offset is none}
       style.left="{area.left / width * 100.0}%"
       style.top="{area.top / height * 100.0}%"
       style.width="{(area.right - area.left) / width * 100.0}%"
@@ -20,15 +31,63 @@ pub view SpotButtons(places: Layout) {
       aria-label={label(spot)}
       aria-pressed={if spot is :jar(jar) { some(hand.held == jar) } else { none }}
       disabled={session.game.is_won()}
-      on.click={hand.click(spot, event.click_count == 0)}
-      on.pointerdown={if event.button == 0 { hand.press(spot, event.id, point_of(event)) }}
-      on.pointermove={hand.move(event.id, point_of(event), units_per_pixel())}
+      on.click={click(event, spot)}
+      on.pointerdown={press(event, spot)}
+      on.pointermove={move(event)}
       on.pointerup={hand.release(event.id)}
       on.pointercancel={hand.cancel(event.id)}
     >
-      if verb(spot) is some(word) { <span class="verb">{word}</span> }
+      if verb(spot) is some(word) {
+        <span class="verb" data-camel={if spot is :camel(camel) { some("{camel}") } else { none }}>
+          {word}
+        </span>
+      }
     </button>
   }
+}
+
+// These are for the picture too, with no button, since the last camel's hindquarters are under
+// none.
+pub fn click(event: PointerEvent, button: Spot?) {
+  is_from_keyboard = event.click_count == 0
+  spot = if is_from_keyboard { button } else { aimed_at(event, button) }
+  if spot is some(touched) { hand.click(touched, is_from_keyboard) }
+}
+
+pub fn press(event: PointerEvent, button: Spot?) {
+  if event.button == 0 { hand.press(button, event.id, point_of(event)) }
+}
+
+pub fn move(event: PointerEvent) {
+  @pointed = aimed_at(event, session.places.spot_at(point_of(event)))
+  hand.move(event.id, point_of(event), @pointed, units_per_pixel())
+}
+
+pub fn leave() { @pointed = none }
+
+// The nearest camel that's drawn at the pointer or just beside it, or else the button that's there.
+fn aimed_at(event: PointerEvent, button: Spot?) -> Spot? {
+  if button is some(:jar(_) | :well | :palm) { return button }
+  scale = units_per_pixel()
+  for miss in near_misses {
+    for eighth in 0..8 {
+      (angle, pixels) = (F64(eighth) * pi / 4.0, miss / scale)
+      (x, y) = (event.client_x + pixels * angle.cos(), event.client_y + pixels * angle.sin())
+      if camel_drawn_at(x, y) is some(camel) { return :camel(camel) }
+    }
+  }
+
+  button
+}
+
+// The browser is asked, since a camel nods and sits down. "Serve" counts as part of its camel.
+fn camel_drawn_at(x: F64, y: F64) -> Camel? {
+  for element in document.elements_from_point(x, y) {
+    owner = element.closest("[data-camel]") else continue
+    return Camel.of(try (try owner.get_attribute("data-camel")).to_int())
+  }
+
+  none
 }
 
 fn scene_rect() -> page.Rect {
