@@ -25,8 +25,9 @@ Drag a jar, or press it and then press where it should go: the well to fill it, 
 - **If a save fails,** as on full storage, a notice says so, and you can play on. Once it's dismissed, each win that isn't saved brings it back. When there's room, the unsaved moves are saved with your next act, or as you reload or leave the page, and the notice goes. That's so even if the save was removed or damaged meanwhile.
 - **If another tab saves first,** its journey replaces the unsaved moves, at once or at your next act, and saving goes on from there. The stars that they earned are kept.
 - **Two tabs** play one journey. A move, hint, pencil mark, supposition, strike, chalk mark or wipe is dropped if another tab has changed the game that it was meant for. The newer game is shown, and the message says that it wasn't done, until this tab has another message. A pencil mark or a supposition has none, and nor does the other tab's next move. A tab that only follows another's play doesn't say that, though it puts down any jar in hand.
+- **Text grows with the browser's font.** With fonts up to 24 pixels, on screens from 360 wide, each size and each tag's words stay within their own button or tag, no buttons overlap, and nothing scrolls sideways. To make room, the wells, the tags and the sizes take more rows, so the slate may not be in sight with the picture.
 
-**Limits:** a browser that's killed can lose its last minute of play. If two tabs save within a few milliseconds, one's change can be lost without a message. A build from before "Strike out" can't read a save that has a strike, and treats it as any save that can't be read.
+**Limits:** a browser that's killed can lose its last minute of play. If two tabs save within a few milliseconds, one's change can be lost without a message. A build from before "Strike out" can't read a save that has a strike, and treats it as any save that can't be read. A tab that's still open on an older build can't save once a newer one has, until it's reloaded. The letter shortcuts need a Latin keyboard layout.
 
 The brief left these open. A tie is reported as one, and two unknown jars may be the same size. No camel drinks until every jar is chalked. A guess that's right but unproven is refused. The ledger draws no conclusion from a camel's ration, though you may.
 
@@ -42,7 +43,7 @@ Every well has a slate to reckon on, by day and by night, until every size is ch
 - **A size has to fail a clue by itself** to be struck out, whatever else is supposed. If a clue fails only for several sizes together, any one of them may be real, so the button leaves them all.
 - **Striking out is free.** It shifts no water and chalks nothing, even with one size left, and a paid hint stays paid. The size is then like one that a refused chalk mark struck, even if it was penciled out, until Start over or New jars. Like any act, it puts down a jar in hand.
 - **Each jar has a list of sizes,** in which "?" takes its size back. While a list has the focus, the shortcuts other than Escape do nothing.
-- **With up to five clues,** the whole slate and the whole picture are in sight together: at 1280 by 800 without scrolling, and at 360 by 740 once you've scrolled to them.
+- **With up to five clues and the usual font** of 16 pixels, the whole slate and the whole picture are in sight together: at 1280 by 800 without scrolling, and at 360 by 740 once you've scrolled to them.
 
 ## The rules that it keeps
 
@@ -99,6 +100,7 @@ These are **only tested**:
 - That a lost save is announced, and which stars an older save is owed, by examples.
 - That a jar goes to the camel that it's taken to. test/camels.py tries points all round the outlines of three camels, standing and sitting, by press and drag at 1280 by 800, and by tap at 360 by 740.
 - That the camels' names cover no ration, jar or other name, at each well, at 1280 by 800 and 360 by 740.
+- That large text fits. test/large_text.py measures the whole page at three points of a game at each well, on the narrowest screen with the largest font, and on other widths and fonts that it draws.
 - That supposing on the page is free and leaves the message alone, that its keys move no jar, and that a save from before the slate opens, by examples. That the slate is in sight with the picture is tried with four clues and with five, with and without a touch screen.
 - That "Strike out" is there only by night, is disabled with nothing to strike, and strikes the sizes that were picked. That they outlast a reload, travel and a second tab, where the focus goes, and that a save from before the button opens, by examples.
 - The page's sentences, that its message stays in sight, tapping, dragging, the keys, saving and playing in two tabs, by examples.

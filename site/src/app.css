@@ -37,7 +37,7 @@ h1 { margin: 0; font-size: clamp(1.25rem, 4vw, 1.7rem) }
   background: var(--foreground);
 }
 
-.unsaved p { margin: 0; color: var(--background) }
+.unsaved p { margin: 0; color: var(--background); font-size: 0.875rem }
 
 /* With the desk below the yard, the message has to follow it there. */
 @media (width < 60rem) {

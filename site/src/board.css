@@ -1,5 +1,15 @@
 .sizes { display: flex; align-items: center; gap: 2px }
 
+/* A size has room for two digits, and more as the font grows. Those that don't fit start a new row. */
+.choices {
+  display: grid;
+  flex: 1;
+  grid-template-columns: repeat(auto-fit, minmax(calc(2ch + max(1rem, 16px) - 16.5px), 1fr));
+  gap: 2px;
+  font: 700 1.05rem var(--font-heading);
+  font-variant-numeric: lining-nums;
+}
+
 .letter {
   flex: 0 0 1.2rem;
   color: var(--ink);
@@ -7,14 +17,12 @@
 }
 
 .size {
-  flex: 1 1 0;
   min-width: 0;
   height: 2.1rem;
   padding: 0;
   border-radius: 6px;
   background: color-mix(in srgb, var(--glaze) 22%, transparent);
-  font: 700 1.05rem var(--font-heading);
-  font-variant-numeric: lining-nums;
+  font: inherit;
   text-align: center;
   cursor: pointer;
   touch-action: manipulation;
@@ -32,5 +40,5 @@
   font-weight: 400;
 }
 
-.note { display: flex; align-items: center; gap: 0.5rem; min-height: 2.3rem }
-.note p { flex: 1; margin: 0; color: var(--muted-foreground); font-size: 0.85rem; line-height: 1.3 }
+.note { display: flex; flex-wrap: wrap; align-items: center; gap: 0.5rem; min-height: 2.3rem }
+.note p { flex: 1 1 4rem; margin: 0; color: var(--muted-foreground); font-size: 0.85rem; line-height: 1.3 }

@@ -30,10 +30,17 @@ pub view SizeBoard(game: Game) {
   for jar in 1..game.jar_count() {
     <div class="sizes {glaze(jar).name}" role="group" aria-label="Sizes for {jar_name(jar)}">
       <span class="letter" aria-hidden="true">{glaze(jar).letter}</span>
-      for size in game.ledger.terms.choices(jar) {
-        guess = Guess { jar, size }
-        <SizeButton game={game} guess={guess} is_chosen={@chosen == guess} on.touch={touch(guess)}/>
-      }
+      <div class="choices">
+        for size in game.ledger.terms.choices(jar) {
+          guess = Guess { jar, size }
+          <SizeButton
+            game={game}
+            guess={guess}
+            is_chosen={@chosen == guess}
+            on.touch={touch(guess)}
+          />
+        }
+      </div>
     </div>
   }
   <div class="note" tabindex="-1">

@@ -18,6 +18,7 @@ p, h2 { margin: 0 }
   animation: appear 0.8s;
 }
 
+.farewell button { max-width: 100%; white-space: normal }
 .award { font-size: 2.4rem; line-height: 1 }
 .verdict { flex: 1 1 14rem }
 h2 { font-size: 1.4rem }

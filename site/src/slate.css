@@ -12,7 +12,7 @@
   font-variant-numeric: lining-nums;
 }
 
-header { display: flex; align-items: center; gap: 0.5rem }
+header { display: flex; flex-wrap: wrap; align-items: center; gap: 0.5rem }
 h2, p, ol, li { margin: 0 }
 h2 { flex: 1; font-size: 1.25rem }
 ol { padding: 0; list-style: none }

@@ -22,7 +22,8 @@
   background: #35241a;
   box-shadow: 0 0 0 2px #fffaee;
   color: #fffaee;
-  font-size: max(0.7rem, 1.9cqw);
+  /* It grows with the font, until it would run into the next camel's. */
+  font-size: clamp(1.9cqw, 0.7rem, 4cqw);
   font-weight: 600;
   white-space: nowrap;
 }

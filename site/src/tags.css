@@ -36,3 +36,10 @@ b { color: var(--ink) }
   .level { line-height: 1.25 }
   .holding { align-content: center; min-height: 2lh }
 }
+
+/* With a large font, four tags don't fit across a phone. The usual font meets neither of these on a
+   screen from 320 pixels wide. */
+@media (width < 20rem), (360px <= width < 22.5rem) {
+  .tags:has(> :nth-child(4)) { grid-template-columns: repeat(2, minmax(0, 1fr)); grid-auto-flow: row }
+  .chores button { padding-inline: 0.2rem }
+}

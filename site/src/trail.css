@@ -14,3 +14,8 @@
   .trail :global([aria-selected="false"]) .marks { flex-direction: column; gap: 0.15rem }
   .trail :global([aria-selected="false"]) .stars { font-size: 0.6rem; letter-spacing: 0 }
 }
+
+/* With a large font it takes a second row. Only on a narrower screen is it scrolled instead. */
+@media (width >= 360px) {
+  .trail :global([role="tablist"]) { flex-wrap: wrap }
+}
