@@ -1,6 +1,6 @@
 #!/usr/bin/env python3
 """With forced colors, each size can be read, and shows where it stands."""
-import json
+import itertools, json
 from chromium import Tab, open_browser
 
 
@@ -63,6 +63,41 @@ def try_the_marks(tab):
     assert len(marks(tab, 5)) > 500, "5 isn't on a solid ground"
 
 
+def try_every_standing(tab, well):
+    """Any two sizes that stand differently look different, and each has digits that can be seen."""
+    looks = {}
+
+    def look_at(standing, size):
+        looks[standing] = ink(tab, size, "10")
+        assert len(looks[standing] ^ ink(tab, size, "")) >= 30, f"at {well}, a size that's {standing} can't be read"
+
+    def look_and_choose(standing, size, presses=1):
+        look_at(standing, size)
+        for _ in range(presses):
+            tab.press(f"Blue {size}")
+        look_at(f"{standing} and chosen", size)
+
+    if well == "Moon Pool":
+        play_at_moon_pool(tab)
+        look_at("penciled", 4)
+        look_and_choose("open", 7, presses=2)
+    else:
+        tab.press(well)
+        look_and_choose("open", 7)
+    while tab.text(".slate"):
+        tab.follow_hint()
+    look_and_choose("struck", 6)
+    look_and_choose("chalked", tab.text(".chalked"))
+    for one, other in itertools.combinations(looks, 2):
+        assert len(looks[one] ^ looks[other]) >= 15, f"at {well}, {one} looks like {other}"
+
+
 for scheme in ["light", "dark"]:
+    media = {"forced-colors": "active", "prefers-color-scheme": scheme}
+
+    # The page has its own colors for day and for night, and either could show through.
+    for well in ["Town Gate", "Moon Pool"]:
+        with open_browser() as browser:
+            try_every_standing(Tab(browser, media=media), well)
     with open_browser() as browser:
-        try_the_marks(Tab(browser, media={"forced-colors": "active", "prefers-color-scheme": scheme}))
+        try_the_marks(Tab(browser, media=media))
