@@ -26,6 +26,7 @@ Drag a jar, or press it and then press where it should go: the well to fill it, 
 - **If another tab saves first,** its journey replaces the unsaved moves, at once or at your next act, and saving goes on from there. The stars that they earned are kept.
 - **Two tabs** play one journey. A move, hint, pencil mark, supposition, strike, chalk mark or wipe is dropped if another tab has changed the game that it was meant for. The newer game is shown, and the message says that it wasn't done, until this tab has another message. A pencil mark or a supposition has none, and nor does the other tab's next move. A tab that only follows another's play doesn't say that, though it puts down any jar in hand.
 - **Text grows with the browser's font.** With fonts up to 24 pixels, on screens from 360 wide, each size and each tag's words stay within their own button or tag, no buttons overlap, and nothing scrolls sideways. To make room, the wells, the tags and the sizes take more rows, so the slate may not be in sight with the picture.
+- **In high contrast** (forced colors), light or dark, a struck size has a slanting stroke, a penciled one has a level line and a dashed edge, and a chalked one has a solid ground. The chosen size has a ring.
 
 **Limits:** a browser that's killed can lose its last minute of play. If two tabs save within a few milliseconds, one's change can be lost without a message. A build from before "Strike out" can't read a save that has a strike, and treats it as any save that can't be read. A tab that's still open on an older build can't save once a newer one has, until it's reloaded. The letter shortcuts need a Latin keyboard layout.
 
@@ -101,6 +102,7 @@ These are **only tested**:
 - That a jar goes to the camel that it's taken to. test/camels.py tries points all round the outlines of three camels, standing and sitting, by press and drag at 1280 by 800, and by tap at 360 by 740.
 - That the camels' names cover no ration, jar or other name, at each well, at 1280 by 800 and 360 by 740.
 - That large text fits. test/large_text.py measures the whole page at three points of a game at each well, on the narrowest screen with the largest font, and on other widths and fonts that it draws.
+- That sizes can be read and told apart in high contrast. test/high_contrast.py compares their pictures, with the forced colors that Chromium emulates.
 - That supposing on the page is free and leaves the message alone, that its keys move no jar, and that a save from before the slate opens, by examples. That the slate is in sight with the picture is tried with four clues and with five, with and without a touch screen.
 - That "Strike out" is there only by night, is disabled with nothing to strike, and strikes the sizes that were picked. That they outlast a reload, travel and a second tab, where the focus goes, and that a save from before the button opens, by examples.
 - The page's sentences, that its message stays in sight, tapping, dragging, the keys, saving and playing in two tabs, by examples.

@@ -42,3 +42,19 @@
 
 .note { display: flex; flex-wrap: wrap; align-items: center; gap: 0.5rem; min-height: 2.3rem }
 .note p { flex: 1 1 4rem; margin: 0; color: var(--muted-foreground); font-size: 0.85rem; line-height: 1.3 }
+
+/* Forced colors would drop the grounds, the stroke and the ring, so they're drawn in the system's. */
+@media (forced-colors: active) {
+  .size {
+    --pen: ButtonText;
+    forced-color-adjust: none;
+    border-color: ButtonText;
+    outline-color: ButtonText;
+    background-color: ButtonFace;
+    color: ButtonText;
+  }
+
+  .size[aria-pressed="true"] { border-color: Highlight; box-shadow: 0 0 0 2px Highlight }
+  .penciled { border-style: dashed; text-decoration-thickness: 2px }
+  .chalked { background-color: ButtonText; color: ButtonFace }
+}

@@ -19,3 +19,8 @@
 @media (width >= 360px) {
   .trail :global([role="tablist"]) { flex-wrap: wrap }
 }
+
+/* The present well has the system's highlight behind it, on which the page's own colors are lost. */
+@media (forced-colors: active) {
+  .stars, .earned { color: inherit }
+}
