@@ -73,3 +73,23 @@ test "pencil marks can be wiped before any move is made" {
   tab.click("Blue 4")
   expect not tab.is_disabled("Start over")
 }
+
+const opening_prompt =
+  "Press a size once to pencil it out, or twice if you think that the clues prove it."
+
+test "a wipe, in this tab or another, takes back the offer to chalk, and declining one doesn't" {
+  set_time_limit(120s)
+  tab = at_moon_pool()
+  make(tab, "+A")
+  tab.double_click("Blue 7")
+  make(tab, "AB")
+  wiper = if each(true, false) { tab } else { open_tab("/") }
+  wiper.click("Start over")
+  wiper.click("Cancel")
+  expect tab.texts(css(".note button")) == ["Chalk 7 on Blue"]
+  wiper.click("Start over")
+  wiper.click("Wipe it")
+  expect tab.texts(css(".note")) == [opening_prompt] and helpers.tally(tab) == "0 moves"
+  tab.click("Blue 7")
+  expect tab.texts(css(".penciled")) == ["7"]
+}
