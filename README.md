@@ -19,7 +19,7 @@ Drag a jar, or press it and then press where it should go: the well to fill it, 
 - **A move** is a fill, an emptying, a pour, a drink, a wrong ration, a hint or a refused chalk mark. Trying a move that would shift no water is free, and so is hearing a hint again, until water has moved or a size has been chalked.
 - **Offering an empty jar is free,** and changes nothing: the camel doesn't spit, and a hint stays paid for. You're told that the jar has nothing to offer, unless the camel has had enough or a size is still to be chalked. A saved game that paid for such an offer gets the move back, and any star that it cost.
 - **Each camel wears its name,** before and after it drinks. Wherever it's drawn, standing or sitting, it gets a jar that's pressed, tapped or dropped there, and it's the one that lights up. Where two overlap, that's the one in front. A near miss goes to the camel that's within a few pixels, or else to the one whose column of sand and sky it's in.
-- **Start over** keeps the jars, and **New jars** deals others. A replay can earn stars, since finding a shorter way is part of the riddle. There's no undo, since a pour can't be unseen.
+- **Start over** keeps the jars, and **New jars** deals others. After either, in this tab or another, no size is chosen and no jar is in hand. Declining to wipe keeps the chosen size, and so does a move. A replay can earn stars, since finding a shorter way is part of the riddle. There's no undo, since a pour can't be unseen.
 - **The browser saves** each well's best stars, and its game as a seed and your acts. The game that you see is what comes of playing all of those acts, in order.
 - **A save that can't be read** starts a new journey, and the page says so until you dismiss the notice. Once the new journey is saved, the old text is kept under "journey.unread", and a reload doesn't bring the notice back. A tab that's already open keeps its journey if the save is damaged, and gives the notice if the save is removed.
 - **If a save fails,** as on full storage, a notice says so, and you can play on. Once it's dismissed, each win that isn't saved brings it back. When there's room, the unsaved moves are saved with your next act, or as you reload or leave the page, and the notice goes. That's so even if the save was removed or damaged meanwhile.
@@ -69,6 +69,7 @@ Sizes and amounts are whole numbers, by their types. An *act* is a fill, an empt
 | While every supposed size is the real one, no clue fails, and what's left of one is true. A saved size in range counts as supposed just until its own jar is chalked. | reckoning.stet |
 | The sizes that are picked for "Strike out" are just the supposed ones that aren't struck and that fail a clue by themselves, in the jars' order. The pours rule each of them out, so none is real, and by day there are none. | reckoning.stet |
 | Adding an act to a saved game keeps its earlier acts and its pencil marks. A strike takes back its own jars' suppositions, and no others. | journey.stet |
+| A wiped game has no acts, pencil marks or suppositions, keeps its stars, and is never taken for the game that it wiped. A game with one more act always is taken for the same one. | journey.stet |
 | Recording what's supposed changes no well's game, pencil marks or stars. | journey.stet |
 | From any position, every size can still be deduced, every ration measured and the game won. | plodder.stet, deal.stet |
 | If two games differ only in their real sizes, the same jars are empty and full, the same sizes are chalked and struck, the slate has the same clues, and the guide gives the same hint. Only a pour that shifts water can get a different answer. | secrecy.stet |
@@ -103,6 +104,7 @@ These are **only tested**:
 - That the camels' names cover no ration, jar or other name, at each well, at 1280 by 800 and 360 by 740.
 - That large text fits. test/large_text.py measures the whole page at three points of a game at each well, on the narrowest screen with the largest font, and on other widths and fonts that it draws.
 - That sizes can be read and told apart in high contrast. test/high_contrast.py compares their pictures, with the forced colors that Chromium emulates.
+- That a wipe leaves nothing behind. wipe.tests compares the wiped page with a reloaded one.
 - That supposing on the page is free and leaves the message alone, that its keys move no jar, and that a save from before the slate opens, by examples. That the slate is in sight with the picture is tried with four clues and with five, with and without a touch screen.
 - That "Strike out" is there only by night, is disabled with nothing to strike, and strikes the sizes that were picked. That they outlast a reload, travel and a second tab, where the focus goes, and that a save from before the button opens, by examples.
 - The page's sentences, that its message stays in sight, tapping, dragging, the keys, saving and playing in two tabs, by examples.

@@ -9,13 +9,15 @@ import ./route { Well }
 
 pub type Stars = Int where 0 <= it <= 3
 
-// `stars` is the best that has been earned at the well, with any jars.
+// `stars` is the best that has been earned at the well, with any jars. `wipes` is how another tab
+// tells a wiped game from one whose marks were only taken back.
 pub data Visit {
   seed: Int,
   acts: List<Act> = [],
   penciled: List<Guess> = [],
   supposed: SomeSizes = no_sizes,
   stars: Stars = 0,
+  wipes: Int = 0,
 }
 
 pub data Journey { at: Well = :gate, visits: Map<Well, Visit> = Map() }
@@ -57,6 +59,7 @@ pub fn Journey.record(edit self, shown: Stop, latest: Visit) -> Bool {
 pub fn Visit.after(take self, act: Act) -> Visit {
   claim result.acts == old @acts + [act]
   claim (result.seed, result.penciled, result.stars) == (old @seed, old @penciled, old @stars)
+  claim result.goes_on_from(old self)
   claim every jar, size in result.supposed {
     is_struck = act is :strike(guesses) and any guess in guesses { guess.jar == jar }
     size == if is_struck { none } else { old @supposed[jar] }
@@ -68,6 +71,21 @@ pub fn Visit.after(take self, act: Act) -> Visit {
 
   @acts.push(act)
   self
+}
+
+pub fn Visit.wiped(self, seed: Int) -> Visit {
+  claim not result.goes_on_from(self)
+  claim result == Visit { seed, stars: @stars, wipes: result.wipes }
+
+  Visit { seed, stars: @stars, wipes: @wipes + 1 }
+}
+
+// Whether this is the same game as `earlier`, perhaps with more acts or other marks.
+pub fn Visit.goes_on_from(self, earlier: Visit) -> Bool {
+  count = earlier.acts.size
+  (@seed, @wipes) == (earlier.seed, earlier.wipes)
+    and @acts.size >= count
+    and @acts[..count] == earlier.acts[..]
 }
 
 pub fn Visit.supposing(self, supposed: SomeSizes) -> Visit { Visit { ..self, supposed } }

@@ -40,6 +40,7 @@ live other_tabs = storage.watch(save_key, on.outside_change: rejoin())
 pub live well = @saved.value.at
 pub live stop = Stop { well: @well, visit: @visit }
 pub live seed = @visit.seed
+pub live wipes = @visit.wipes
 pub live penciled = @visit.penciled
 pub live supposed = still_supposed(@game, @visit.supposed)
 pub live has_begun = @game.moves > 0 or not @penciled.is_empty() or @supposed != no_sizes
@@ -175,7 +176,7 @@ pub fn travel_to(place: Well) {
 }
 
 pub fn begin(shown: Stop, new_seed: Int) {
-  if save(shown, Visit { seed: new_seed }) { @has_dropped = false }
+  if save(shown, shown.visit.wiped(new_seed)) { @has_dropped = false }
   @news = none
 }
 
