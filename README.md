@@ -18,7 +18,7 @@ Drag a jar, or press it and then press where it should go: the well to fill it, 
 - **Par** is the number of moves that the guide takes, going only by the ledger. It's shown from the start. She isn't perfect, so she can be beaten. Par earns three stars, up to half as many moves again earns two, and any other win earns one.
 - **A move** is a fill, an emptying, a pour, a drink, a wrong ration, a hint or a refused chalk mark. Trying a move that would shift no water is free, and so is hearing a hint again, until water has moved or a size has been chalked.
 - **Offering an empty jar is free,** and changes nothing: the camel doesn't spit, and a hint stays paid for. You're told that the jar has nothing to offer, unless the camel has had enough or a size is still to be chalked. A saved game that paid for such an offer gets the move back, and any star that it cost.
-- **Each camel wears its name,** before and after it drinks. Wherever it's drawn, standing or sitting, it gets a jar that's pressed, tapped or dropped there, and it's the one that lights up. Where two overlap, that's the one in front. A near miss goes to the camel that's within a few pixels, or else to the one whose column of sand and sky it's in.
+- **Each camel wears its name,** before and after it drinks. Wherever it's drawn, standing or sitting, it gets a jar that's pressed, tapped or dropped there, and it's the one that lights up. Where two overlap, that's the one in front, and a "Serve" label counts as part of its camel. A near miss goes to the camel that's within a few pixels, or else to the one whose column of sand and sky it's in.
 - **Start over** keeps the jars, and **New jars** deals others. After either, in this tab or another, no size is chosen and no jar is in hand. Declining to wipe keeps the chosen size, and so does a move. A replay can earn stars, since finding a shorter way is part of the riddle. There's no undo, since a pour can't be unseen.
 - **The browser saves** each well's best stars, and its game as a seed and your acts. The game that you see is what comes of playing all of those acts, in order.
 - **A save that can't be read** starts a new journey, and the page says so until you dismiss the notice. Once the new journey is saved, the old text is kept under "journey.unread", and a reload doesn't bring the notice back. A tab that's already open keeps its journey if the save is damaged, and gives the notice if the save is removed.
@@ -28,7 +28,7 @@ Drag a jar, or press it and then press where it should go: the well to fill it, 
 - **Text grows with the browser's font.** With fonts up to 24 pixels, on screens from 360 wide, each size and each tag's words stay within their own button or tag, no buttons overlap, and nothing scrolls sideways. To make room, the wells, the tags and the sizes take more rows, so the slate may not be in sight with the picture.
 - **In high contrast** (forced colors), light or dark, a struck size has a slanting stroke, a penciled one has a level line and a dashed edge, and a chalked one has a solid ground. The chosen size has a ring.
 
-**Limits:** a browser that's killed can lose its last minute of play. If two tabs save within a few milliseconds, one's change can be lost without a message. A build from before "Strike out" can't read a save that has a strike, and treats it as any save that can't be read. A tab that's still open on an older build can't save once a newer one has, until it's reloaded. The letter shortcuts need a Latin keyboard layout.
+**Limits:** a browser that's killed can lose its last minute of play. If two tabs save within a few milliseconds, one's change can be lost without a message. A build from before "Strike out" can't read a save that has a strike, and treats it as any save that can't be read. Once a newer build has saved, a tab that's still open on an older one may be unable to, and says so, until it's reloaded. The letter shortcuts need a Latin keyboard layout.
 
 The brief left these open. A tie is reported as one, and two unknown jars may be the same size. No camel drinks until every jar is chalked. A guess that's right but unproven is refused. The ledger draws no conclusion from a camel's ration, though you may.
 
@@ -69,7 +69,7 @@ Sizes and amounts are whole numbers, by their types. An *act* is a fill, an empt
 | While every supposed size is the real one, no clue fails, and what's left of one is true. A saved size in range counts as supposed just until its own jar is chalked. | reckoning.stet |
 | The sizes that are picked for "Strike out" are just the supposed ones that aren't struck and that fail a clue by themselves, in the jars' order. The pours rule each of them out, so none is real, and by day there are none. | reckoning.stet |
 | Adding an act to a saved game keeps its earlier acts and its pencil marks. A strike takes back its own jars' suppositions, and no others. | journey.stet |
-| A wiped game has no acts, pencil marks or suppositions, keeps its stars, and is never taken for the game that it wiped. A game with one more act always is taken for the same one. | journey.stet |
+| A wiped game has no acts, pencil marks or suppositions, and keeps its stars. It never counts as the same game as the one that it wiped, while a game with one more act always does. | journey.stet |
 | Recording what's supposed changes no well's game, pencil marks or stars. | journey.stet |
 | From any position, every size can still be deduced, every ration measured and the game won. | plodder.stet, deal.stet |
 | If two games differ only in their real sizes, the same jars are empty and full, the same sizes are chalked and struck, the slate has the same clues, and the guide gives the same hint. Only a pour that shifts water can get a different answer. | secrecy.stet |
@@ -116,6 +116,8 @@ No test listens to the sounds or to a screen reader, or watches the animations.
 The files in the table have no vars or views, and nor do terms, recipes, notation, narration, names, layout and trip. plodder.stet and secrecy.stet are there only for their proofs, and the page doesn't import them. session.stet has the game that's being played, hand.stet has the jar that's picked up, and keys.stet has the shortcuts. The rest are views, most with a style sheet of the same name.
 
 model.tests is the plain model of a game, paper.tests is that of the slate, and `Game.ruling` restates the rules for the claims. Keep them all apart from the code that they check.
+
+A page test can't set the browser's font, force its colors or ask what's drawn at a point. The scripts in test/ do that on the built site, through test/chromium.py.
 
 A game is saved as its seed and its acts. So a change to deal.stet, to the order of the search in recipes.stet, to a row of route.stet or to Stet's `random` can change the jars or rations in games that are already saved. route.tests pins each well's first deal, to give warning of that.
 
