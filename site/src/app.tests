@@ -1,5 +1,5 @@
 import test_tabs { BrowserTab, css, open_tab }
-import ./helpers { holdings, make, message, proof_of_five, serve, travel_to }
+import ./helpers { at_well, holdings, make, message, proof_of_five, serve, tally, travel_to }
 
 with test_tabs
 
@@ -66,13 +66,11 @@ test "the camel waits for the chalk, and then takes only its exact ration" {
   tab.click("Blue jar")
   tab.click("Zahra, who wants 4 liters")
   expect message(tab) == "Zahra drank exactly 4 liters."
-  expect tab.texts(css(".tally")) == ["11 moves"] and tab.count(css(".camel.watered")) == 1
+  expect tally(tab) == "11 moves" and tab.count(css(".camel.watered")) == 1
 }
 
 test "a camel drains the jar, and won't drink twice" {
-  tab = open_tab("/")
-  travel_to(tab, "Lone Palm")
-  make(tab, "+B BA -A BA -A BA +B BA -A BA -A BA -B AB +A AB")
+  tab = at_well("Lone Palm", "+B BA -A BA -A BA +B BA -A BA -A BA -B AB +A AB")
   serve(tab, "Blue", "Zahra")
   expect holdings(tab) == ["0 liters", "0 liters"] and tab.texts(css(".ration")) == ["5"]
   serve(tab, "Blue", "Zahra")
@@ -129,7 +127,6 @@ test "in any window, the message is in sight of every control, and doesn't cover
 
 test "clicking at random never breaks the page" {
   set_time_limit(120s)
-  tab = open_tab("/")
-  travel_to(tab, each("Salt Flats", "Jackal's Rest"))
+  tab = at_well(each("Salt Flats", "Jackal's Rest"))
   tab.run_random_steps(60)
 }

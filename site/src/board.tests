@@ -1,5 +1,5 @@
-import test_tabs { BrowserTab, css, open_tab }
-import ./helpers { holdings, make, message, travel_to }
+import test_tabs { css, open_tab }
+import ./helpers { at_well, chalk, holdings, make, message, tally, wipe }
 
 with test_tabs
 
@@ -7,37 +7,23 @@ with test_tabs
 const first_clues = "+B BA -A BA -A BA"
 const last_clue = "+B BA -A BA -A BA"
 
-fn at_moon_pool() -> BrowserTab {
-  tab = open_tab("/")
-  travel_to(tab, "Moon Pool")
-  tab
-}
-
-fn chalk(tab: BrowserTab, size: Int) {
-  tab.click("Blue {size}")
-  tab.click("Blue {size}, penciled out")
-  tab.click("Chalk {size} on Blue")
-}
-
 test "by night, the page gives the statements and none of their conclusions" {
-  tab = at_moon_pool()
-  make(tab, "{first_clues} {last_clue}")
+  tab = at_well("Moon Pool", "{first_clues} {last_clue}")
   expect tab.texts(css("li:not(.old) .statement")) == ["2B > 15", "B < 9", "B > 6"]
   expect tab.texts(css("li:not(.old) .lesson")) == ["A clue", "A clue", "A clue"]
   expect tab.texts(css(".standing")) == ["The scribe is asleep"]
   expect tab.count(css(".struck, .chalked")) == 0 and holdings(tab)[1] == "2B − 15 liters"
 
-  chalk(tab, 8)
+  for label in ["Blue 8", "Blue 8, penciled out", "Chalk 8 on Blue"] { tab.click(label) }
   expect message(tab) == "Well reckoned! Blue takes exactly 8 liters. Now water the camels."
   expect tab.texts(css(".chalked")) == ["8"] and tab.count(css(".struck")) == 8
   expect holdings(tab)[1] == "1 liter"
 }
 
 test "a guess that isn't proven gets the same answer whether it's right or wrong" {
-  tab = at_moon_pool()
-  make(tab, first_clues)
+  tab = at_well("Moon Pool", first_clues)
   for size in [7, 8] {
-    chalk(tab, size)
+    chalk(tab, "Blue", size)
     expect message(tab) == "Blue might take {size}, but the pours allow another size too."
   }
 
@@ -45,9 +31,8 @@ test "a guess that isn't proven gets the same answer whether it's right or wrong
 }
 
 test "a guess that contradicts a pour is struck, and can't be made again" {
-  tab = at_moon_pool()
-  make(tab, first_clues)
-  chalk(tab, 9)
+  tab = at_well("Moon Pool", first_clues)
+  chalk(tab, "Blue", 9)
   expect message(tab) == "Blue can't take 9. Pour 3 ruled that out."
   expect tab.texts(css(".struck")) == ["9"]
   tab.click("Blue 9, ruled out")
@@ -55,20 +40,19 @@ test "a guess that contradicts a pour is struck, and can't be made again" {
 }
 
 test "pencil marks are the player's own: they're free, may be wrong, and last until the ledger is wiped" {
-  tab = at_moon_pool()
+  tab = at_well("Moon Pool")
   tab.click("Blue 4")
   tab.click("Blue 8")
   make(tab, "+B")
   tab.reload()
   expect tab.texts(css(".penciled")) == ["4", "8"] and tab.count(css(".struck")) == 0
-  expect tab.texts(css(".tally")) == ["1 move"]
-  tab.click("Start over")
-  tab.click("Wipe it")
+  expect tally(tab) == "1 move"
+  wipe(tab)
   expect tab.count(css(".penciled")) == 0
 }
 
 test "pencil marks can be wiped before any move is made" {
-  tab = at_moon_pool()
+  tab = at_well("Moon Pool")
   expect tab.is_disabled("Start over")
   tab.click("Blue 4")
   expect not tab.is_disabled("Start over")
@@ -79,17 +63,15 @@ const opening_prompt =
 
 test "a wipe, in this tab or another, takes back the offer to chalk, and declining one doesn't" {
   set_time_limit(120s)
-  tab = at_moon_pool()
-  make(tab, "+A")
+  tab = at_well("Moon Pool", "+A")
   tab.double_click("Blue 7")
   make(tab, "AB")
   wiper = if each(true, false) { tab } else { open_tab("/") }
   wiper.click("Start over")
   wiper.click("Cancel")
   expect tab.texts(css(".note button")) == ["Chalk 7 on Blue"]
-  wiper.click("Start over")
-  wiper.click("Wipe it")
-  expect tab.texts(css(".note")) == [opening_prompt] and helpers.tally(tab) == "0 moves"
+  wipe(wiper)
+  expect tab.texts(css(".note")) == [opening_prompt] and tally(tab) == "0 moves"
   tab.click("Blue 7")
   expect tab.texts(css(".penciled")) == ["7"]
 }

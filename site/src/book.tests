@@ -1,5 +1,5 @@
 import test_tabs { css, open_tab }
-import ./helpers { holdings, make, proof_of_five, travel_to }
+import ./helpers { at_well, holdings, make, proof_of_five }
 
 with test_tabs
 
@@ -35,9 +35,7 @@ test "a struck size names the pour that struck it" {
 }
 
 test "a pour between two unknown jars can strike sizes from both" {
-  tab = open_tab("/")
-  travel_to(tab, "Salt Flats")
-  make(tab, "+B BC")
+  tab = at_well("Salt Flats", "+B BC")
   expect tab.texts(css(".standing")) == ["21 possibilities left"]
   make(tab, "+B BC")
   expect tab.texts(css(".statement")) == ["2B < C", "B < C"]
@@ -48,9 +46,7 @@ test "a pour between two unknown jars can strike sizes from both" {
 }
 
 test "a pour may rule out only combinations, or say nothing about any unknown jar" {
-  tab = open_tab("/")
-  travel_to(tab, "Salt Flats")
-  make(tab, "+A AB BA AB +C CB")
+  tab = at_well("Salt Flats", "+A AB BA AB +C CB")
   expect tab.texts(css(".statement")) == ["C + 3 > B", "B > 3", "–", "B > 3"]
   expect tab.texts(css(".event"))[2] == "Blue into Amber: both at once"
   expect tab.texts(css(".lesson"))[0] == "Rules out some combinations"
@@ -58,9 +54,7 @@ test "a pour may rule out only combinations, or say nothing about any unknown ja
 }
 
 test "the fourth jar is written up, struck and kept secret like the others" {
-  tab = open_tab("/")
-  travel_to(tab, "Great Mirage")
-  make(tab, "+A AD +A AD")
+  tab = at_well("Great Mirage", "+A AD +A AD")
   expect tab.texts(css(".event")) == ["Amber into Damson: ran dry", "Amber into Damson: ran dry"]
   expect tab.texts(css(".statement")) == ["D > 12", "D > 6"]
   expect tab.texts(css(".lesson")) == ["Rules out 7–12 for Damson", "Nothing new"]

@@ -1,8 +1,6 @@
-import json
 import test_tabs { BoundingBox, BrowserTab, css, open_tab }
-import ./guide
-import ./helpers { travel_to, win_first_well }
-import ./journey { Journey, Visit }
+import ./helpers { at_well, journey_at, store_journey, win_first_well, won_by_the_guide }
+import ./journey { Journey }
 import ./route { Well }
 
 with test_tabs
@@ -17,8 +15,7 @@ test "a camel shows its name before and after it drinks" {
 }
 
 test "each name is with the camel that wants that ration" {
-  tab = open_tab("/")
-  travel_to(tab, "Well of Stars")
+  tab = at_well("Well of Stars")
   expect tab.texts(css(".camel-0 text")) == ["Zahra", "17"]
   expect tab.texts(css(".camel-1 text")) == ["Idris", "8"]
   expect tab.texts(css(".camel-2 text")) == ["Noor", "16"]
@@ -31,22 +28,12 @@ test "names are large enough and cover nothing, whether the camels stand or sit"
   tab.set_reduced_motion(true)
   tab.resize(width, height)
   for well in Well.all {
-    tab.store(:local, "journey", json.encode(Journey { at: well }))
+    store_journey(tab, Journey { at: well })
     expect_clear_names(tab, well)
-    tab.store(:local, "journey", json.encode(won_at(well)))
+    store_journey(tab, journey_at(well, won_by_the_guide(well)))
     expect tab.count(css(".watered")) == well.camels
     expect_clear_names(tab, well)
   }
-}
-
-fn won_at(well: Well) -> Journey {
-  var game = well.deal(well.first_seed), visit = Visit { seed: well.first_seed }
-  while guide.advice(game) is some(act) {
-    _ = game.play(act)
-    visit.acts.push(act)
-  }
-
-  Journey { at: well, visits: Map.of([well], place => (place, visit)) }
 }
 
 fn expect_clear_names(tab: BrowserTab, well: Well) {

@@ -16,16 +16,16 @@ fn Game.camel_wanting(self, liters: Liters) -> Camel {
 }
 
 // These prove the size, and leave 3 liters in the small jar and 4 in the large one.
-const proof_of_five: List<Move> = [
+const to_three_and_four: List<Move> = [
   :fill(1), :pour(1, 0), :empty(0), :pour(1, 0), :fill(1), :pour(1, 0), :empty(0), :pour(1, 0),
   :pour(0, 1), :fill(0),
 ]
 
 test "by day, a size is chalked by the pour that proves it" {
   var game = three_and_five(:day)
-  game.make(proof_of_five[..7])
+  game.make(to_three_and_four[..7])
   expect game.chalked_size(0) == 3 and game.chalked_size(1) is none
-  game.make(proof_of_five[7..8])
+  game.make(to_three_and_four[7..8])
   expect game.chalked_size(1) == 5 and game.moves == 8
 }
 
@@ -37,14 +37,14 @@ test "a move that shifts no water is free" {
 
 test "no camel drinks before the sizes are known, even from the right measure" {
   var game = three_and_five(:day)
-  game.make(proof_of_five[..6])
+  game.make(to_three_and_four[..6])
   expect game.jars.water[1] == 4
   expect game.play(:offer(1, game.camel_wanting(4))) == :too_soon
 }
 
 test "a camel drinks its exact ration once, and spits at any other" {
   var game = three_and_five(:day)
-  game.make(proof_of_five)
+  game.make(to_three_and_four)
   (one, four) = (game.camel_wanting(1), game.camel_wanting(4))
   expect game.play(:offer(1, one)) == :spat(1, one)
   expect game.play(:offer(1, four)) == :drank(1, four)
@@ -62,7 +62,7 @@ test "by night, the player chalks a size, and only once it's proven" {
   expect game.play(:chalk(five)) == :unproven(five)
   expect game.play(:chalk(four)) == :unproven(four)
 
-  game.make(proof_of_five)
+  game.make(to_three_and_four)
   expect game.chalked_size(1) is none and not game.is_struck(four)
   expect game.play(:chalk(four)) == :contradicted(four)
   expect game.is_struck(four)
@@ -73,7 +73,7 @@ test "by night, the player chalks a size, and only once it's proven" {
 test "striking out is free, chalks nothing, and leaves a hint paid for" {
   var game = three_and_five(:night)
   (four, five) = (Guess { jar: 1, size: 4 }, Guess { jar: 1, size: 5 })
-  game.make(proof_of_five)
+  game.make(to_three_and_four)
   _ = game.play(:ask)
   jars = game.jars
   expect game.play(:strike([four, five])) == :struck([four])
@@ -86,7 +86,7 @@ test "a size that's still open can't be struck out, even in advance" {
   var game = three_and_five(:night)
   four = Guess { jar: 1, size: 4 }
   expect game.play(:strike([four])) == :struck([])
-  game.make(proof_of_five)
+  game.make(to_three_and_four)
   expect not game.is_struck(four)
 }
 

@@ -1,5 +1,5 @@
-import test_tabs { BrowserTab, css, open_blank_tab, open_tab }
-import ./helpers { holdings, message }
+import test_tabs { BrowserTab, css, open_tab }
+import ./helpers { holdings, message, open_touch_screen }
 
 with test_tabs
 
@@ -34,23 +34,13 @@ test "dragging one jar puts down another" {
 }
 
 test "a finger can drag a jar, and tap one straight after" {
-  tab = open_blank_tab()
-  tab.add_touch_screen()
-  tab.visit("/")
+  tab = open_touch_screen()
   tab.finger_down("Amber jar", 20.0, 20.0)
   tab.finger_move("The well", 20.0, 20.0)
   tab.finger_up()
   tab.tap("Amber jar")
   tab.tap("Blue jar")
   expect holdings(tab) == ["0 liters", "3 liters"]
-}
-
-fn touch_screen(width: Int) -> BrowserTab {
-  tab = open_blank_tab()
-  tab.add_touch_screen()
-  tab.resize(width, 900)
-  tab.visit("/")
-  tab
 }
 
 fn tap_and_slip(tab: BrowserTab, target: Str, x: F64, y: F64) {
@@ -60,14 +50,16 @@ fn tap_and_slip(tab: BrowserTab, target: Str, x: F64, y: F64) {
 }
 
 test "on a phone, a tap that slips a little still picks a jar up" {
-  tab = touch_screen(360)
+  tab = open_touch_screen()
+  tab.resize(360, 900)
   tap_and_slip(tab, "Amber jar", 7.0, 0.0)
   expect tab.texts(css(".held text")) == ["3"]
 }
 
 test "on any screen, a slip that a plain button forgives still pours, and a drag still drags" {
   set_time_limit(120s)
-  tab = touch_screen(each(320, 600, 1280))
+  tab = open_touch_screen()
+  tab.resize(each(320, 600, 1280), 900)
   (x, y) = each((5.0, 0.0), (0.0, -10.0), (-10.0, 10.0))
   tap_and_slip(tab, "Amber jar", x, y)
   tap_and_slip(tab, "The well", x, y)

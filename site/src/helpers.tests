@@ -1,4 +1,23 @@
-import test_tabs { BrowserTab, css, open_tab, role }
+// What the page tests share.
+import json
+import test_tabs { BrowserTab, css, open_blank_tab, open_tab, role }
+import ./guide
+import ./journey { Journey, Visit }
+import ./route { Well }
+
+pub fn at_well(well: Str, moves: Str = "") -> BrowserTab {
+  tab = open_tab("/")
+  travel_to(tab, well)
+  make(tab, moves)
+  tab
+}
+
+pub fn open_touch_screen() -> BrowserTab {
+  tab = open_blank_tab()
+  tab.add_touch_screen()
+  tab.visit("/")
+  tab
+}
 
 table jar_called(letter: u8) -> Str {
   'A'  => "Amber"
@@ -9,7 +28,7 @@ table jar_called(letter: u8) -> Str {
 
 // In `moves`, "+A" fills Amber, "-A" empties it, and "AB" pours it into Blue.
 pub fn make(tab: BrowserTab, moves: Str) {
-  for move in moves.split(' ') {
+  for move in moves.words() {
     match move[0] {
       '+' => tab.click("Fill {jar_called(move[1])}")
       '-' => tab.click("Empty {jar_called(move[1])}")
@@ -32,6 +51,7 @@ pub const not_done = "Another tab changed the journey, so that wasn't done."
 pub fn message(tab: BrowserTab) -> Text { tab.texts(css(".message")).join("") }
 pub fn tally(tab: BrowserTab) -> Text { tab.texts(css(".tally")).join("") }
 pub fn holdings(tab: BrowserTab) -> List<Text> { tab.texts(css(".holding")) }
+pub fn stars(tab: BrowserTab) -> List<Text> { tab.texts(css(".trail .stars")) }
 pub fn travel_to(tab: BrowserTab, well: Str) { tab.click(css(".place", text: well)) }
 
 pub fn has_notice(tab: BrowserTab) -> Bool {
@@ -64,20 +84,44 @@ pub fn suppositions(tab: BrowserTab) -> Text {
   shown.join(", ")
 }
 
-pub fn at_well(well: Str, moves: Str) -> BrowserTab {
-  tab = open_tab("/")
-  travel_to(tab, well)
-  make(tab, moves)
-  tab
-}
-
 // Each clue, as a screen reader has it.
 pub fn clues(tab: BrowserTab) -> List<Text> { tab.texts(css(".slate li")) }
 
-pub fn chalk_blue(tab: BrowserTab, size: Int) {
-  tab.double_click("Blue {size}")
-  tab.click("Chalk {size} on Blue")
+pub fn chalk(tab: BrowserTab, jar: Str, size: Int) {
+  tab.double_click("{jar} {size}")
+  tab.click("Chalk {size} on {jar}")
+}
+
+// This agrees to the question, so it's for a game that has begun and isn't won.
+pub fn wipe(tab: BrowserTab, button: Str = "Start over") {
+  tab.click(button)
+  tab.click("Wipe it")
 }
 
 // These leave four clues on the slate at the Well of Stars.
 pub const four_clues = "+C CD DB CD DA AD +A AD DC AD BD +B BA BD"
+
+pub fn saved_in(tab: BrowserTab) -> Journey? {
+  json.try_decode<Journey>(try tab.stored(:local, "journey"))
+}
+
+// To the tab, this is another tab's save.
+pub fn store_journey(tab: BrowserTab, journey: Journey, is_heard: Bool = true) {
+  tab.store(:local, "journey", json.encode(journey), is_heard: is_heard)
+}
+
+// A journey that has been to just one well.
+pub fn journey_at(well: Well, visit: Visit) -> Journey {
+  Journey { at: well, visits: Map.of([well], place => (place, visit)) }
+}
+
+// The well's first jars, as the guide would play them.
+pub fn won_by_the_guide(well: Well) -> Visit {
+  var game = well.deal(well.first_seed), visit = Visit { seed: well.first_seed }
+  while guide.advice(game) is some(act) {
+    _ = game.play(act)
+    visit.acts.push(act)
+  }
+
+  visit
+}

@@ -1,7 +1,7 @@
 import test_tabs { BrowserTab, css, open_tab }
 import ./game { Act }
 import ./guide
-import ./helpers { holdings, message, travel_to }
+import ./helpers { at_well, holdings, message, tally, travel_to }
 import ./route { Well }
 
 with test_tabs
@@ -15,7 +15,7 @@ test "a game can be won from the keyboard, after which the keys do nothing" {
   press_each(tab, "af ab af ab be ab af ab b1")
   expect tab.texts(css(".award")) == ["★★★"]
   press_each(tab, "af h a")
-  expect tab.texts(css(".tally")) == ["9 moves"] and tab.count(css(".held")) == 0
+  expect tally(tab) == "9 moves" and tab.count(css(".held")) == 0
 }
 
 const jar_keys: List<Text> = ["a", "b", "c", "d"]
@@ -32,8 +32,7 @@ fn keys_for(act: Act) -> Text {
 
 test "the keys reach all four jars and all three camels" {
   set_time_limit(120s)
-  tab = open_tab("/")
-  travel_to(tab, "Great Mirage")
+  tab = at_well("Great Mirage")
   var game = Well.mirage.deal(Well.mirage.first_seed), drinks = List<Text>()
   while guide.advice(game) is some(act) {
     press_each(tab, keys_for(act))

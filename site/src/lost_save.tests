@@ -1,6 +1,6 @@
 // The page never starts the journey afresh without saying so.
 import test_tabs { BrowserTab, css, open_tab, wait }
-import ./helpers { holdings, make, tally, travel_to, win_first_well }
+import ./helpers { at_well, holdings, make, tally, travel_to, win_first_well }
 
 with test_tabs
 
@@ -53,9 +53,7 @@ test "a save that's removed while the page is open is announced at once" {
 
 test "a tab that slept through the removal of its save says so when it next saves" {
   set_time_limit(120s)
-  tab = open_tab("/")
-  travel_to(tab, "Lone Palm")
-  make(tab, "+A")
+  tab = at_well("Lone Palm", "+A")
 
   // A new journey has the same game at Town Gate, so a move there isn't refused.
   if each(true, false) { travel_to(tab, "Town Gate") }

@@ -1,11 +1,11 @@
 // Reads back every figure on the page, all through a game, and compares it with the plain model.
-import json
 import random
 import test_tabs { BrowserTab, css, open_tab }
 import ./clue { SomeSizes }
 import ./deal { Deal }
 import ./guide
-import ./journey { Journey, Visit }
+import ./helpers { journey_at, store_journey }
+import ./journey { Visit }
 import ./ledger { Guess }
 import ./model { Model, Pour, sizes_of }
 import ./paper { Written, clues_on_paper, fails_on_paper, verdict_on_paper }
@@ -30,8 +30,7 @@ test "all through a game at each well, the page agrees with the plain model" {
   var model = Model(well, deal.sizes, deal.rations().map(liters => Int(liters)))
   tab = open_tab("/")
   loop {
-    journey = Journey { at: well, visits: Map.of([well], place => (place, visit)) }
-    tab.store(:local, "journey", json.encode(journey))
+    store_journey(tab, journey_at(well, visit))
     expect_page_to_show(tab, model)
     hint = guide.advice(game) else break
     act = if visit.acts.size % 3 == 0 { random_act(game, edit rng) } else { hint }

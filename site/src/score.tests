@@ -1,6 +1,7 @@
 import test_tabs { BrowserTab, css, open_tab }
 import ./helpers {
-  holdings, make, message, opening, proof_of_five, serve, tally, travel_to, win_first_well,
+  at_well, chalk, holdings, make, message, opening, proof_of_five, serve, stars, tally,
+  win_first_well, wipe,
 }
 
 with test_tabs
@@ -9,7 +10,7 @@ test "only a move that shifts water is counted" {
   tab = open_tab("/")
   expect tab.texts(css(".score p")) == ["0 moves", "par 9"]
   make(tab, "+A +A -B BA")
-  expect tab.texts(css(".tally")) == ["1 move"]
+  expect tally(tab) == "1 move"
 }
 
 test "a win ends the game, and leads on to the next well" {
@@ -28,7 +29,7 @@ test "par earns three stars, which a worse game doesn't take away" {
   expect tab.texts(css(".verdict p")) == ["You took 9 moves, just as the guide would."]
   tab.click("Start over")
   win_first_well(tab)
-  expect tab.texts(css(".award")) == ["★★☆"] and tab.texts(css(".trail .stars"))[0] == "★★★"
+  expect tab.texts(css(".award")) == ["★★☆"] and stars(tab)[0] == "★★★"
 }
 
 test "a replay shows par from the start, and can earn more stars" {
@@ -36,12 +37,12 @@ test "a replay shows par from the start, and can earn more stars" {
   tab.click("Hint")
   make(tab, opening)
   serve(tab, "Blue", "Zahra")
-  expect tally(tab) == "10 moves" and tab.texts(css(".trail .stars"))[0] == "★★☆"
+  expect tally(tab) == "10 moves" and stars(tab)[0] == "★★☆"
   tab.click("Start over")
   expect tab.texts(css(".score p")) == ["0 moves", "par 9"]
   make(tab, opening)
   serve(tab, "Blue", "Zahra")
-  expect tally(tab) == "9 moves" and tab.texts(css(".trail .stars"))[0] == "★★★"
+  expect tally(tab) == "9 moves" and stars(tab)[0] == "★★★"
 }
 
 test "a game in progress is wiped only if the player agrees" {
@@ -50,8 +51,7 @@ test "a game in progress is wiped only if the player agrees" {
   tab.click("New jars")
   tab.click("Cancel")
   expect holdings(tab) == ["3 liters", "B − 3 liters"]
-  tab.click("Start over")
-  tab.click("Wipe it")
+  wipe(tab)
   expect holdings(tab) == ["0 liters", "0 liters"] and tab.count(css(".statement")) == 0
   expect tab.texts(css(".ration")) == ["4"]
 }
@@ -76,7 +76,7 @@ test "a hint costs one move, however often it's repeated" {
   tab.click("Hint")
   tab.reload()
   tab.click("Hint")
-  expect message(tab) == "The guide says: “Fill Amber.”" and tab.texts(css(".tally")) == ["1 move"]
+  expect message(tab) == "The guide says: “Fill Amber.”" and tally(tab) == "1 move"
 }
 
 test "a hint is still free to hear again after a camel has spat" {
@@ -85,9 +85,9 @@ test "a hint is still free to hear again after a camel has spat" {
   tab.click("Hint")
   hint = message(tab)
   serve(tab, "Amber", "Zahra")
-  expect tab.texts(css(".tally")) == ["10 moves"]
+  expect tally(tab) == "10 moves"
   tab.click("Hint")
-  expect message(tab) == hint and tab.texts(css(".tally")) == ["10 moves"]
+  expect message(tab) == hint and tally(tab) == "10 moves"
 }
 
 test "a wrong ration that's offered twice running costs two moves, even after a reload" {
@@ -132,18 +132,15 @@ fn obey_hint(tab: BrowserTab) {
   match hint.split(' ').list() {
     ["Pour", from, "into", to] => make(tab, "{from[..1]}{to[..1]}")
     ["Take", jar, "to", camel] => serve(tab, jar, camel)
-    ["The", "clues", "leave", "only", size, "for", jar, ..] => {
-      tab.double_click("{jar} {size}")
-      tab.click("Chalk {size} on {jar}")
-    }
+    ["The", "clues", "leave", "only", size, "for", jar, ..] =>
+      chalk(tab, jar, size.to_int() else panic("a size is a number"))
     else => tab.click(hint)
   }
 }
 
 test "doing what each hint says wins the last well" {
   set_time_limit(5m)
-  tab = open_tab("/")
-  travel_to(tab, "Well of Stars")
+  tab = at_well("Well of Stars")
   while tab.count(css(".farewell")) == 0 { obey_hint(tab) }
 
   // There was a hint for each of the guide's 30 moves, and for each of 3 free chalk marks.

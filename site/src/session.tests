@@ -1,6 +1,8 @@
-import json
 import test_tabs { css, open_tab }
-import ./helpers { holdings, make, win_first_well }
+import ./helpers {
+  at_well, chalk, holdings, journey_at, make, message, not_done, proof_of_five, serve, stars,
+  store_journey, tally, win_first_well, wipe,
+}
 
 with test_tabs
 
@@ -16,8 +18,7 @@ test "each well keeps its own game, even after a reload" {
 }
 
 test "a jar in hand and a chosen size aren't carried to the next well" {
-  tab = open_tab("/")
-  helpers.travel_to(tab, "Great Mirage")
+  tab = at_well("Great Mirage")
   tab.click("Damson 18")
   tab.click("Damson jar")
   helpers.travel_to(tab, "Town Gate")
@@ -30,8 +31,8 @@ test "a win puts its stars on the route" {
   tab = open_tab("/")
   win_first_well(tab)
   tab.reload()
-  expect tab.texts(css(".trail .stars"))[..2] == ["★★☆", "☆☆☆"]
-  expect helpers.message(tab) == "Every camel here has had its ration."
+  expect stars(tab)[..2] == ["★★☆", "☆☆☆"]
+  expect message(tab) == "Every camel here has had its ration."
 }
 
 test "two tabs play one game" {
@@ -50,7 +51,7 @@ test "a tab that slept through another's moves doesn't erase them" {
   make(other, "+B BA -A BA")
   tab.store(:local, "journey", other.stored(:local, "journey") else "", is_heard: false)
   make(tab, "+A")
-  expect holdings(tab) == holdings(other) and helpers.message(tab) == helpers.not_done
+  expect holdings(tab) == holdings(other) and message(tab) == not_done
   tab.reload()
   expect tab.texts(css(".statement")) == ["B < 6", "B > 3"]
 }
@@ -59,37 +60,32 @@ test "agreeing to start over doesn't wipe the new jars that another tab has deal
   (first, second) = (open_tab("/"), open_tab("/"))
   make(first, "+B BA")
   first.click("Start over")
-  second.click("New jars")
-  second.click("Wipe it")
+  wipe(second, button: "New jars")
   make(second, "+A AB")
   first.click("Wipe it")
   expect holdings(second) == ["0 liters", "3 liters"]
 }
 
 test "a refused guess isn't explained once another tab has wiped the pour that refuted it" {
-  (first, second) = (open_tab("/"), open_tab("/"))
-  helpers.travel_to(first, "Moon Pool")
-  make(first, "+A AB +A AB")
-  first.double_click("Blue 4")
-  first.click("Chalk 4 on Blue")
-  expect helpers.message(first) == "Blue can't take 4. Pour 2 ruled that out."
+  (first, second) = (at_well("Moon Pool", "+A AB +A AB"), open_tab("/"))
+  chalk(first, "Blue", 4)
+  expect message(first) == "Blue can't take 4. Pour 2 ruled that out."
   first.click("Blue 4, ruled out")
-  second.click("Start over")
-  second.click("Wipe it")
-  expect helpers.message(first).starts_with("Amber takes 3 liters.")
+  wipe(second)
+  expect message(first).starts_with("Amber takes 3 liters.")
   expect first.count(css(".struck")) == 0 and first.count(css(".size")) == 9
 }
 
 test "a hint doesn't follow the player to a game that's won" {
   (first, second) = (open_tab("/"), open_tab("/"))
-  make(first, "{helpers.proof_of_five} AB")
+  make(first, "{proof_of_five} AB")
   first.click("Hint")
-  helpers.serve(second, "Blue", "Zahra")
-  expect helpers.message(first) == "Every camel here has had its ration."
+  serve(second, "Blue", "Zahra")
+  expect message(first) == "Every camel here has had its ration."
   helpers.travel_to(first, "Lone Palm")
   first.click("Hint")
   helpers.travel_to(first, "Town Gate")
-  expect helpers.message(first) == "Every camel here has had its ration."
+  expect message(first) == "Every camel here has had its ration."
 }
 
 test "a save whose acts name jars and camels that weren't dealt still opens" {
@@ -103,11 +99,7 @@ test "a save whose acts name jars and camels that weren't dealt still opens" {
     :chalk(Guess { jar: 3, size: 20 }),
     :chalk(Guess { jar: 1, size: 5 }),
   ]
-  journey = Journey {
-    visits: Map.of([Well.gate], gate => (gate, Visit { seed: gate.first_seed, acts })),
-  }
-
-  tab.store(:local, "journey", json.encode(journey))
+  store_journey(tab, journey_at(:gate, Visit { seed: Well.gate.first_seed, acts }))
   tab.reload()
   expect holdings(tab) == ["0 liters", "B liters"] and tab.count(css(".statement, .chalked")) == 0
 }
@@ -125,14 +117,14 @@ test "a saved win that paid for an empty offer gets its move back, and just the 
   var journey = Journey { at: :palm }
   journey.visits[:gate] = Visit { seed: Well.gate.first_seed, acts, stars: 2 }
   tab = open_tab("/")
-  tab.store(:local, "journey", json.encode(journey))
+  store_journey(tab, journey)
   tab.reload()
-  expect tab.texts(css(".trail .stars"))[..2] == [earned, "☆☆☆"]
+  expect stars(tab)[..2] == [earned, "☆☆☆"]
   helpers.travel_to(tab, "Town Gate")
-  expect helpers.tally(tab) == moves and tab.texts(css(".award")) == [earned]
+  expect tally(tab) == moves and tab.texts(css(".award")) == [earned]
   tab.click("Start over")
   tab.reload()
-  expect tab.texts(css(".trail .stars"))[0] == earned
+  expect stars(tab)[0] == earned
 }
 
 test "the game goes on when nothing can be saved" {

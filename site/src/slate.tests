@@ -1,7 +1,7 @@
-import test_tabs { BrowserTab, css, open_blank_tab, open_tab, role }
+import test_tabs { BrowserTab, css, open_tab, role }
 import ./helpers {
-  at_well, chalk_blue, clues, four_clues, holdings, make, message, suppose, suppositions, tally,
-  travel_to,
+  at_well, chalk, clues, four_clues, holdings, make, message, open_touch_screen, stars, suppose,
+  suppositions, tally, travel_to, wipe,
 }
 
 with test_tabs
@@ -32,7 +32,7 @@ test "a sharper clue replaces an older one, and the slate goes with the last cha
   expect clues(tab) == ["Pour 3: B < 9 holds", "Pour 6: B > 7 fails"]
   expect tally(tab) == "12 moves" and tab.count(css(".struck, .penciled, .chalked")) == 0
   expect tab.count(role(:region, "Slate")) == 1
-  chalk_blue(tab, 8)
+  chalk(tab, "Blue", 8)
   expect tab.count(role(:region, "Slate")) == 0
 }
 
@@ -47,7 +47,7 @@ test "a size that the player chalks is put into the clues" {
   suppose(tab, "Blue", "12")
   suppose(tab, "Coral", "10")
   expect verdicts(tab) == ["holds", "fails", "holds"]
-  chalk_blue(tab, 11)
+  chalk(tab, "Blue", 11)
   expect suppositions(tab) == "C 10" and tab.count(css("select")) == 1
   expect clues(tab) == ["Pour 4: C = 9 fails"] and tally(tab) == "15 moves"
 }
@@ -107,7 +107,7 @@ test "supposing is free, leaves a hint paid for, and proves nothing" {
   expect tab.texts(rest_of_page) == before
   tab.click("Hint")
   expect verdicts(tab) == ["holds"] and tally(tab) == "8 moves"
-  chalk_blue(tab, 9)
+  chalk(tab, "Blue", 9)
   expect message(tab) == "Blue might take 9, but the pours allow another size too."
   expect tally(tab) == "9 moves" and suppositions(tab) == "B 9, C 16, D 8"
   suppose(tab, "Blue", "?")
@@ -120,8 +120,7 @@ test "supposing is free, leaves a hint paid for, and proves nothing" {
   travel_to(tab, "Well of Stars")
   second = open_tab("/")
   for shown in [tab, second] { expect suppositions(shown) == "C 16, D 8" }
-  tab.click("Start over")
-  tab.click("Wipe it")
+  wipe(tab)
   for shown in [tab, second] {
     expect suppositions(shown) == "" and shown.is_visible(nothing_yet)
   }
@@ -130,8 +129,7 @@ test "supposing is free, leaves a hint paid for, and proves nothing" {
 test "a size that's supposed before any move is ended by either way of beginning again" {
   tab = open_tab("/")
   suppose(tab, "Blue", "4")
-  tab.click(each("Start over", "New jars"))
-  tab.click("Wipe it")
+  wipe(tab, button: each("Start over", "New jars"))
   expect suppositions(tab) == "" and tab.is_disabled("Start over")
 }
 
@@ -148,7 +146,7 @@ test "a journey that was saved before the slate opens whole, with nothing suppos
   tab.store(:local, "journey", older_save, is_heard: false)
   tab.reload()
   expect tally(tab) == "4 moves" and tab.texts(css(".penciled")) == ["4"]
-  expect tab.texts(css(".trail .stars"))[0] == "★★☆" and tab.count(css(".toast")) == 0
+  expect stars(tab)[0] == "★★☆" and tab.count(css(".toast")) == 0
   expect clues(tab) == ["Pour 2: B > 6"] and suppositions(tab) == ""
   travel_to(tab, "Town Gate")
   expect tally(tab) == "10 moves" and tab.is_visible("The caravan is watered")
@@ -184,9 +182,7 @@ test "the whole slate is in sight with the whole picture, on a desk or a phone" 
   )
 
   // A touch screen gets taller buttons.
-  tab = open_blank_tab()
-  if each(false, true) { tab.add_touch_screen() }
-  tab.visit("/")
+  tab = if each(false, true) { open_touch_screen() } else { open_tab("/") }
   travel_to(tab, well)
   make(tab, moves)
   suppose(tab, "Coral", "11")
@@ -201,9 +197,7 @@ test "they're in sight together after a strike too, even under its longest messa
   set_time_limit(120s)
   (moves, count) =
     each((four_clues, 4), ("+D +A DC CD DC +D AB DA DB BC AD +A DB -A CD -C BC -D CD +B BD", 5))
-  tab = open_blank_tab()
-  tab.add_touch_screen()
-  tab.visit("/")
+  tab = open_touch_screen()
   travel_to(tab, "Well of Stars")
   make(tab, moves)
   for (jar, size) in [("Blue", "19"), ("Coral", "8"), ("Damson", "19")] { suppose(tab, jar, size) }

@@ -1,5 +1,5 @@
-import test_tabs { BrowserTab, css, open_blank_tab, wait }
-import ./helpers { make, message, opening, tally, travel_to }
+import test_tabs { BrowserTab, css, open_tab, wait }
+import ./helpers { make, message, open_touch_screen, opening, tally, travel_to }
 
 with test_tabs
 
@@ -18,14 +18,9 @@ const sky_over_idris = (760.0, 80.0)
 const eight_liters = "+A AB +A AB +A AB -B AB +A AB +A AB -B +A AB +A AB"
 
 fn open_for(gesture: Gesture, well: Str, moves: Str) -> BrowserTab {
-  tab = open_blank_tab()
+  tab = if gesture == :tap { open_touch_screen() } else { open_tab("/") }
   tab.set_reduced_motion(true)
-  if gesture == :tap {
-    tab.add_touch_screen()
-    tab.resize(360, 740)
-  }
-
-  tab.visit("/")
+  if gesture == :tap { tab.resize(360, 740) }
   travel_to(tab, well)
   make(tab, moves)
   tab

@@ -1,11 +1,13 @@
 // Plays on while the storage fills and empties and another tab saves, in a random order. After each
 // step, the page and the save are compared with a plain model of the README's rules.
-import json
 import random
 import test_tabs { BrowserTab, css, open_blank_tab }
 import ./game { Act, Game }
 import ./guide
-import ./helpers { has_notice, message, not_done, tally, travel_to }
+import ./helpers {
+  has_notice, message, not_done, saved_in, serve, stars, store_journey, tally, travel_to,
+  won_by_the_guide,
+}
 import ./jars { Jar }
 import ./journey { Journey, Visit, stars_for }
 import ./names { camel_name, jar_name }
@@ -73,23 +75,18 @@ fn add_act(edit journey: Journey, act: Act) {
   journey.visits[well] = journey.visit(well).after(act)
   game = game_in(journey)
   if not game.is_won() { return }
-  stars = stars_for(game.moves, guide.par(well.deal(well.first_seed)))
+  earned = stars_for(game.moves, guide.par(well.deal(well.first_seed)))
   journey.visits[well] = Visit {
     ..journey.visit(well),
-    stars: max(stars, journey.visit(well).stars),
+    stars: max(earned, journey.visit(well).stars),
   }
 }
 
 fn one_drink_from_winning() -> Journey {
   var journey = Journey {}
   for well in wells {
-    var game = well.deal(well.first_seed), acts = List<Act>()
-    while guide.advice(game) is some(act) {
-      _ = game.play(act)
-      acts.push(act)
-    }
-
-    journey.visits[well] = Visit { seed: well.first_seed, acts: acts[..acts.size - 1] }
+    won = won_by_the_guide(well)
+    journey.visits[well] = Visit { ..won, acts: won.acts[..won.acts.size - 1] }
   }
 
   journey
@@ -111,7 +108,7 @@ fn act_out(tab: BrowserTab, act: Act) {
   match act {
     :move(:fill(jar)) => tab.click("Fill {jar_name(jar)}")
     :move(:empty(jar)) => tab.click("Empty {jar_name(jar)}")
-    :offer(jar, camel) => helpers.serve(tab, jar_name(jar), camel_name(camel))
+    :offer(jar, camel) => serve(tab, jar_name(jar), camel_name(camel))
     else => panic("the walk makes no other act")
   }
 }
@@ -149,7 +146,7 @@ fn take_step(tab: BrowserTab, edit model: Browser, step: Step, well: Well) {
       newer.at = well
       if game_in(newer).is_won() { return }
       add_act(edit newer, harmless_move(game_in(newer)))
-      tab.store(:local, "journey", json.encode(newer), is_heard: step == :other_tab_saves)
+      store_journey(tab, newer, is_heard: step == :other_tab_saves)
       (model.saved, model.is_behind) = (newer, true)
       if step == :other_tab_saves { model.catch_up() }
     }
@@ -175,7 +172,7 @@ test "no star or newer game is lost, and no unsaved win goes untold, whatever th
   start = one_drink_from_winning()
   var model = Browser { shown: start, saved: start }
   tab = open_blank_tab()
-  tab.store(:local, "journey", json.encode(start))
+  store_journey(tab, start)
   tab.visit("/")
   for _ in 0..12 {
     // Each round has an unsaved move, since a tab that's kept saving is tested elsewhere.
@@ -188,10 +185,10 @@ test "no star or newer game is lost, and no unsaved win goes untold, whatever th
 }
 
 fn expect_to_match(tab: BrowserTab, model: Browser) {
-  expect json.try_decode<Journey>(tab.stored(:local, "journey") else "") == model.saved
+  expect saved_in(tab) == model.saved
   expect tab.texts(css("[aria-selected=true] .place")) == [model.shown.at.title]
   expect tally(tab) == "{game_in(model.shown).moves} moves"
-  stars = tab.texts(css(".trail .stars")).map(row => row.replace("☆", "").char_count())
-  expect stars == Well.all.map(well => Int(model.shown.visit(well).stars))
+  counts = stars(tab).map(row => row.replace("☆", "").char_count())
+  expect counts == Well.all.map(well => Int(model.shown.visit(well).stars))
   expect has_notice(tab) == model.has_notice
 }

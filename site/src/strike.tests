@@ -1,8 +1,8 @@
 // Striking a size out from the slate.
 import test_tabs { BrowserTab, css, open_tab, role }
 import ./helpers {
-  at_well, chalk_blue, clues, four_clues, holdings, make, message, suppose, suppositions, tally,
-  travel_to,
+  at_well, chalk, clues, four_clues, holdings, make, message, suppose, suppositions, tally,
+  travel_to, wipe,
 }
 
 with test_tabs
@@ -64,8 +64,7 @@ test "a size that fails a clue is struck by the button, for free, until the well
   travel_to(tab, "Moon Pool")
   second = open_tab("/")
   for shown in [tab, second] { expect struck(shown) == "B 4, B 9" }
-  tab.click(each("Start over", "New jars"))
-  tab.click("Wipe it")
+  wipe(tab, button: each("Start over", "New jars"))
   for shown in [tab, second] { expect struck(shown) == "" }
 }
 
@@ -80,7 +79,7 @@ test "a pour strikes no supposed size, and striking out all but one size chalks 
   for size in [4, 5, 6, 9, 10, 11, 12] { strike_out(tab, "Blue", size) }
   expect struck(tab) == "B 4, B 5, B 6, B 7, B 9, B 10, B 11, B 12"
   expect tab.count(css(".chalked")) == 0 and tally(tab) == "12 moves"
-  chalk_blue(tab, 8)
+  chalk(tab, "Blue", 8)
   expect tab.texts(css(".chalked")) == ["8"] and tally(tab) == "12 moves"
 }
 
@@ -103,7 +102,7 @@ test "a chalk mark can make a clue fail, and the ledger names the pour that rule
   tab = at_well("Jackal's Rest", "+B BC BA +B BA -C BC AB +A AB +A AB BA -C BC")
   suppose(tab, "Coral", "10")
   expect not tab.has_text(css(".slate"), "fails") and tab.is_disabled("Strike out")
-  chalk_blue(tab, 11)
+  chalk(tab, "Blue", 11)
   expect clues(tab) == ["Pour 4: C = 9 fails"]
   tab.click("Strike out")
   expect message(tab) == "You struck out 10 for Coral."

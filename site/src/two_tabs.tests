@@ -1,9 +1,9 @@
 // Whatever one tab has saved, nothing that's done in a tab that hasn't seen it may lose it. What's
 // dropped for that reason is never dropped in silence.
-import json
 import test_tabs { BrowserTab, css, open_tab, role, wait }
 import ./helpers {
-  at_well, holdings, make, message, not_done, suppose, suppositions, tally, travel_to,
+  at_well, chalk, holdings, make, message, not_done, saved_in, store_journey, suppose, suppositions,
+  tally,
 }
 import ./journey { Journey, Visit }
 import ./ledger { Guess }
@@ -16,11 +16,9 @@ type Change = poured | penciled | supposed | dealt_new_jars | traveled
 // There's one of these for each way in which the page saves a game.
 type Gesture = move | hint | pencil | suppose | rub_out | strike_out | chalk | start_over | new_jars
 
-fn saved_in(tab: BrowserTab) -> Journey {
-  json.try_decode<Journey>(tab.stored(:local, "journey") else "") else panic("there's a save")
-}
-
-fn changed_elsewhere(take journey: Journey, change: Change) -> Journey {
+// What another tab would save, after making this change to the tab's save.
+fn changed_elsewhere(tab: BrowserTab, change: Change) -> Journey {
+  var journey = saved_in(tab) else panic("there's a save")
   var visit = journey.visit(:moon)
   match change {
     :poured => visit.acts.push(:move(:pour(1, 0)))
@@ -63,15 +61,13 @@ fn prepare(tab: BrowserTab, gesture: Gesture) -> Text {
 
 test "a gesture that was meant for an older game changes nothing that's saved, and says so" {
   set_time_limit(120s)
-  tab = open_tab("/")
-  travel_to(tab, "Moon Pool")
-  make(tab, "+B")
+  tab = at_well("Moon Pool", "+B")
   gesture = Gesture.all[each(0..Gesture.all.size)]
   last_click = prepare(tab, gesture)
-  newer = changed_elsewhere(saved_in(tab), Change.all[each(0..Change.all.size)])
+  newer = changed_elsewhere(tab, Change.all[each(0..Change.all.size)])
 
   // A question that's open is about the older game, even if the tab hears of the newer one.
-  tab.store(:local, "journey", json.encode(newer), is_heard: last_click == "Wipe it")
+  store_journey(tab, newer, is_heard: last_click == "Wipe it")
   if gesture == :suppose { tab.type(last_click, "4") } else { tab.click(last_click) }
   expect saved_in(tab) == newer
   expect message(tab) == not_done and tab.texts(role(:alert)) == [not_done]
@@ -99,14 +95,12 @@ test "the tab whose wipe was dropped says so, and the one that follows it doesn'
 }
 
 fn change_behind(tab: BrowserTab, change: Change, is_heard: Bool = false) {
-  newer = changed_elsewhere(saved_in(tab), change)
-  tab.store(:local, "journey", json.encode(newer), is_heard: is_heard)
+  store_journey(tab, changed_elsewhere(tab, change), is_heard: is_heard)
 }
 
 test "word of a dropped gesture replaces any message, and stays until the next" {
   set_time_limit(120s)
-  tab = open_tab("/")
-  travel_to(tab, "Moon Pool")
+  tab = at_well("Moon Pool")
   tab.click("The well")
   change_behind(tab, :penciled)
   tab.click("Blue 4")
@@ -131,8 +125,7 @@ test "word of a dropped gesture replaces any message, and stays until the next" 
 }
 
 test "a move that couldn't be saved is announced, and gives way when another tab saves" {
-  tab = open_tab("/")
-  travel_to(tab, "Moon Pool")
+  tab = at_well("Moon Pool")
   tab.set_storage_full(true)
   make(tab, "+B")
   tab.set_storage_full(false)
@@ -142,8 +135,7 @@ test "a move that couldn't be saved is announced, and gives way when another tab
 }
 
 test "a supposed size that was dropped isn't left showing" {
-  tab = open_tab("/")
-  travel_to(tab, "Moon Pool")
+  tab = at_well("Moon Pool")
   (change, shown) = each((Change.penciled, ""), (Change.supposed, "B 12"))
   change_behind(tab, change)
   suppose(tab, "Blue", "4")
@@ -153,8 +145,7 @@ test "a supposed size that was dropped isn't left showing" {
 }
 
 test "supposing in either tab leaves the message, and the jar in hand" {
-  (first, second) = (open_tab("/"), open_tab("/"))
-  travel_to(first, "Moon Pool")
+  (first, second) = (at_well("Moon Pool"), open_tab("/"))
   first.click("Hint")
   first.click("Blue 4")
   first.click("Amber jar")
@@ -169,9 +160,9 @@ test "a strike by keyboard that's dropped leaves the focus on the slate, even if
   set_time_limit(120s)
   tab = at_well("Jackal's Rest", "+B BC BA +B BA -C BC AB +A AB +A AB BA -C BC")
   suppose(tab, "Blue", "12")
-  var newer = saved_in(tab)
+  var newer = saved_in(tab) else panic("there's a save")
   newer.visits[:jackal] = newer.visit(:jackal).after(:chalk(Guess { jar: 1, size: 11 }))
-  tab.store(:local, "journey", json.encode(newer), is_heard: false)
+  store_journey(tab, newer, is_heard: false)
   tab.press_in("Strike out", "enter")
   expect message(tab) == not_done and tab.is_focused(css(".slate"))
 }

@@ -1,10 +1,10 @@
 // What becomes of moves and stars that couldn't be saved.
 import test_tabs { BrowserTab, css, open_tab }
-import ./helpers { has_notice, holdings, make, opening, serve, tally, travel_to }
+import ./helpers {
+  has_notice, holdings, make, message, opening, serve, stars, tally, travel_to, wipe,
+}
 
 with test_tabs
-
-fn stars(tab: BrowserTab) -> List<Text> { tab.texts(css(".trail .stars")) }
 
 fn with_one_unsaved_move() -> BrowserTab {
   tab = open_tab("/")
@@ -26,7 +26,7 @@ fn with_unsaved_win() -> BrowserTab {
 fn fill_blue_in_another_tab() {
   second = open_tab("/")
   make(second, "+B")
-  expect helpers.message(second) == "You filled Blue at the well."
+  expect message(second) == "You filled Blue at the well."
   second.close()
 }
 
@@ -36,8 +36,7 @@ test "another tab's journey replaces the moves that weren't saved, and saving go
   tab.set_storage_full(false)
   fill_blue_in_another_tab()
   expect holdings(tab) == ["0 liters", "B liters"] and tally(tab) == "1 move"
-  tab.click("Start over")
-  tab.click("Wipe it")
+  wipe(tab)
   make(tab, opening)
   serve(tab, "Blue", "Zahra")
   tab.reload()

@@ -1,6 +1,6 @@
 // Nothing of a game outlasts its wipe, and only a wipe takes the player's choice of a size.
 import test_tabs { BrowserTab, css, open_tab }
-import ./helpers { make, suppose, travel_to }
+import ./helpers { at_well, make, suppose, tally, wipe }
 
 with test_tabs
 
@@ -16,15 +16,9 @@ fn begin(tab: BrowserTab, beginning: Beginning) {
   }
 }
 
-fn wipe(tab: BrowserTab) {
-  tab.click("Start over")
-  tab.click("Wipe it")
-}
-
 // The tab has all that isn't saved: a chosen size, and a jar in hand.
 fn in_mid_thought(beginning: Beginning) -> BrowserTab {
-  tab = open_tab("/")
-  travel_to(tab, "Moon Pool")
+  tab = at_well("Moon Pool")
   begin(tab, beginning)
   tab.double_click("Blue 7")
   tab.click("Blue jar")
@@ -70,5 +64,5 @@ test "another tab that takes its marks back, or plays on, leaves the choice" {
 test "a game that's put in this one's place takes the choice, even if an older build saved it" {
   tab = in_mid_thought(:moved)
   tab.store(:local, "journey", `{"at":"moon","visits":[["moon",{"seed":4,"acts":[]}]]}`)
-  expect helpers.tally(tab) == "0 moves" and tab.count(css(".note button")) == 0
+  expect tally(tab) == "0 moves" and tab.count(css(".note button")) == 0
 }
