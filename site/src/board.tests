@@ -1,4 +1,4 @@
-import test_tabs { css, open_tab }
+import test_tabs { css }
 import ./helpers { at_well, chalk, holdings, make, message, tally, wipe }
 
 with test_tabs
@@ -49,29 +49,4 @@ test "pencil marks are the player's own: they're free, may be wrong, and last un
   expect tally(tab) == "1 move"
   wipe(tab)
   expect tab.count(css(".penciled")) == 0
-}
-
-test "pencil marks can be wiped before any move is made" {
-  tab = at_well("Moon Pool")
-  expect tab.is_disabled("Start over")
-  tab.click("Blue 4")
-  expect not tab.is_disabled("Start over")
-}
-
-const opening_prompt =
-  "Press a size once to pencil it out, or twice if you think that the clues prove it."
-
-test "a wipe, in this tab or another, takes back the offer to chalk, and declining one doesn't" {
-  set_time_limit(120s)
-  tab = at_well("Moon Pool", "+A")
-  tab.double_click("Blue 7")
-  make(tab, "AB")
-  wiper = if each(true, false) { tab } else { open_tab("/") }
-  wiper.click("Start over")
-  wiper.click("Cancel")
-  expect tab.texts(css(".note button")) == ["Chalk 7 on Blue"]
-  wipe(wiper)
-  expect tab.texts(css(".note")) == [opening_prompt] and tally(tab) == "0 moves"
-  tab.click("Blue 7")
-  expect tab.texts(css(".penciled")) == ["7"]
 }

@@ -1,6 +1,12 @@
 // The page never starts the journey afresh without saying so.
 import test_tabs { BrowserTab, css, open_tab, wait }
-import ./helpers { at_well, holdings, make, tally, travel_to, win_first_well }
+import ./game { Act }
+import ./helpers {
+  at_well, chalk, holdings, journey_at, make, store_journey, tally, travel_to, win_first_well,
+}
+import ./journey { Visit }
+import ./ledger { Guess }
+import ./route { Well }
 
 with test_tabs
 
@@ -75,4 +81,28 @@ test "in any window, the notice is in sight without scrolling, until it's dismis
   tab.click("Dismiss")
   wait(1s)
   expect not tells_of_loss(tab)
+}
+
+test "a damaged save starts the journey afresh" {
+  tab = open_tab("/")
+  tab.store(:local, "journey", `{"at":"atlantis"}`)
+  tab.reload()
+  make(tab, "+A")
+  expect holdings(tab) == ["3 liters", "0 liters"]
+}
+
+test "a save whose acts name jars and camels that weren't dealt still opens" {
+  tab = open_tab("/")
+  acts: List<Act> = [
+    :move(:fill(1)),
+    :move(:pour(1, 3)),
+    :move(:pour(1, 1)),
+    :move(:fill(2)),
+    :offer(3, 2),
+    :chalk(Guess { jar: 3, size: 20 }),
+    :chalk(Guess { jar: 1, size: 5 }),
+  ]
+  store_journey(tab, journey_at(:gate, Visit { seed: Well.gate.first_seed, acts }))
+  tab.reload()
+  expect holdings(tab) == ["0 liters", "B liters"] and tab.count(css(".statement, .chalked")) == 0
 }

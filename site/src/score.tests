@@ -1,7 +1,6 @@
 import test_tabs { BrowserTab, css, open_tab }
 import ./helpers {
-  at_well, chalk, holdings, make, message, opening, proof_of_five, serve, stars, tally,
-  win_first_well, wipe,
+  at_well, chalk, make, message, opening, proof_of_five, serve, stars, tally, win_first_well,
 }
 
 with test_tabs
@@ -43,28 +42,6 @@ test "a replay shows par from the start, and can earn more stars" {
   make(tab, opening)
   serve(tab, "Blue", "Zahra")
   expect tally(tab) == "9 moves" and stars(tab)[0] == "★★★"
-}
-
-test "a game in progress is wiped only if the player agrees" {
-  tab = open_tab("/")
-  make(tab, "+B BA")
-  tab.click("New jars")
-  tab.click("Cancel")
-  expect holdings(tab) == ["3 liters", "B − 3 liters"]
-  wipe(tab)
-  expect holdings(tab) == ["0 liters", "0 liters"] and tab.count(css(".statement")) == 0
-  expect tab.texts(css(".ration")) == ["4"]
-}
-
-test "new jars bring other rations" {
-  tab = open_tab("/")
-  var rations = Set<List<Text>>()
-  for _ in 0..6 {
-    tab.click("New jars")
-    rations.add(tab.texts(css(".ration")))
-  }
-
-  expect rations.size > 1
 }
 
 test "beating par is noticed" {

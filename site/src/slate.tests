@@ -126,13 +126,6 @@ test "supposing is free, leaves a hint paid for, and proves nothing" {
   }
 }
 
-test "a size that's supposed before any move is ended by either way of beginning again" {
-  tab = open_tab("/")
-  suppose(tab, "Blue", "4")
-  wipe(tab, button: each("Start over", "New jars"))
-  expect suppositions(tab) == "" and tab.is_disabled("Start over")
-}
-
 // The page wrote this before it had a slate.
 const older_save = `{"at":"moon","visits":[["gate",{"seed":11,"acts":[{"move":{"fill":1}},`
   + `{"move":{"pour":[1,0]}},{"move":{"empty":0}},{"move":{"pour":[1,0]}},{"move":{"fill":1}},`

@@ -2,8 +2,8 @@
 // dropped for that reason is never dropped in silence.
 import test_tabs { BrowserTab, css, open_tab, role, wait }
 import ./helpers {
-  at_well, chalk, holdings, make, message, not_done, saved_in, store_journey, suppose, suppositions,
-  tally,
+  at_well, chalk, holdings, make, message, not_done, proof_of_five, saved_in, serve, store_journey,
+  suppose, suppositions, tally, travel_to, wipe,
 }
 import ./journey { Journey, Visit }
 import ./ledger { Guess }
@@ -165,4 +165,57 @@ test "a strike by keyboard that's dropped leaves the focus on the slate, even if
   store_journey(tab, newer, is_heard: false)
   tab.press_in("Strike out", "enter")
   expect message(tab) == not_done and tab.is_focused(css(".slate"))
+}
+
+test "two tabs play one game" {
+  (first, second) = (open_tab("/"), open_tab("/"))
+  second.click("Amber jar")
+  make(first, "+B")
+  make(second, "BA")
+  make(first, "-A")
+  expect holdings(first) == ["0 liters", "B − 3 liters"] and holdings(second) == holdings(first)
+}
+
+test "a tab that slept through another's moves doesn't erase them" {
+  tab = open_tab("/")
+  other = open_tab("/", browser: "other")
+  tab.click("Hint")
+  make(other, "+B BA -A BA")
+  tab.store(:local, "journey", other.stored(:local, "journey") else "", is_heard: false)
+  make(tab, "+A")
+  expect holdings(tab) == holdings(other) and message(tab) == not_done
+  tab.reload()
+  expect tab.texts(css(".statement")) == ["B < 6", "B > 3"]
+}
+
+test "agreeing to start over doesn't wipe the new jars that another tab has dealt since" {
+  (first, second) = (open_tab("/"), open_tab("/"))
+  make(first, "+B BA")
+  first.click("Start over")
+  wipe(second, button: "New jars")
+  make(second, "+A AB")
+  first.click("Wipe it")
+  expect holdings(second) == ["0 liters", "3 liters"]
+}
+
+test "a refused guess isn't explained once another tab has wiped the pour that refuted it" {
+  (first, second) = (at_well("Moon Pool", "+A AB +A AB"), open_tab("/"))
+  chalk(first, "Blue", 4)
+  expect message(first) == "Blue can't take 4. Pour 2 ruled that out."
+  first.click("Blue 4, ruled out")
+  wipe(second)
+  expect message(first).starts_with("Amber takes 3 liters.")
+  expect first.count(css(".struck")) == 0 and first.count(css(".size")) == 9
+}
+
+test "a hint doesn't follow the player to a game that's won" {
+  (first, second) = (open_tab("/"), open_tab("/"))
+  make(first, "{proof_of_five} AB")
+  first.click("Hint")
+  serve(second, "Blue", "Zahra")
+  expect message(first) == "Every camel here has had its ration."
+  travel_to(first, "Lone Palm")
+  first.click("Hint")
+  travel_to(first, "Town Gate")
+  expect message(first) == "Every camel here has had its ration."
 }

@@ -78,3 +78,21 @@ test "a win is there after a reload, if there's room by then" {
   tab.reload()
   expect stars(tab)[0] == "★★★" and tally(tab) == "9 moves"
 }
+
+test "the game goes on when nothing can be saved" {
+  tab = open_tab("/")
+  tab.set_storage_full(true)
+  make(tab, "+B BA")
+  expect holdings(tab) == ["3 liters", "B − 3 liters"]
+}
+
+test "a game that has outrun its save isn't taken for one that has fallen behind" {
+  tab = open_tab("/")
+  make(tab, "+B")
+  tab.set_storage_full(true)
+  make(tab, "BA -A")
+  tab.set_storage_full(false)
+  make(tab, "BA")
+  tab.reload()
+  expect tab.texts(css(".statement")) == ["B < 6", "B > 3"]
+}

@@ -1,6 +1,7 @@
-// Nothing of a game outlasts its wipe, and only a wipe takes the player's choice of a size.
+// Start over and New jars. Nothing of a game outlasts its wipe, and only a wipe takes the player's
+// choice of a size.
 import test_tabs { BrowserTab, css, open_tab }
-import ./helpers { at_well, make, suppose, tally, wipe }
+import ./helpers { at_well, holdings, make, suppose, suppositions, tally, wipe }
 
 with test_tabs
 
@@ -65,4 +66,58 @@ test "a game that's put in this one's place takes the choice, even if an older b
   tab = in_mid_thought(:moved)
   tab.store(:local, "journey", `{"at":"moon","visits":[["moon",{"seed":4,"acts":[]}]]}`)
   expect tally(tab) == "0 moves" and tab.count(css(".note button")) == 0
+}
+
+test "a game in progress is wiped only if the player agrees" {
+  tab = open_tab("/")
+  make(tab, "+B BA")
+  tab.click("New jars")
+  tab.click("Cancel")
+  expect holdings(tab) == ["3 liters", "B − 3 liters"]
+  wipe(tab)
+  expect holdings(tab) == ["0 liters", "0 liters"] and tab.count(css(".statement")) == 0
+  expect tab.texts(css(".ration")) == ["4"]
+}
+
+test "new jars bring other rations" {
+  tab = open_tab("/")
+  var rations = Set<List<Text>>()
+  for _ in 0..6 {
+    tab.click("New jars")
+    rations.add(tab.texts(css(".ration")))
+  }
+
+  expect rations.size > 1
+}
+
+test "pencil marks can be wiped before any move is made" {
+  tab = at_well("Moon Pool")
+  expect tab.is_disabled("Start over")
+  tab.click("Blue 4")
+  expect not tab.is_disabled("Start over")
+}
+
+test "a size that's supposed before any move is ended by either way of beginning again" {
+  tab = open_tab("/")
+  suppose(tab, "Blue", "4")
+  wipe(tab, button: each("Start over", "New jars"))
+  expect suppositions(tab) == "" and tab.is_disabled("Start over")
+}
+
+const opening_prompt =
+  "Press a size once to pencil it out, or twice if you think that the clues prove it."
+
+test "a wipe, in this tab or another, takes back the offer to chalk, and declining one doesn't" {
+  set_time_limit(120s)
+  tab = at_well("Moon Pool", "+A")
+  tab.double_click("Blue 7")
+  make(tab, "AB")
+  wiper = if each(true, false) { tab } else { open_tab("/") }
+  wiper.click("Start over")
+  wiper.click("Cancel")
+  expect tab.texts(css(".note button")) == ["Chalk 7 on Blue"]
+  wipe(wiper)
+  expect tab.texts(css(".note")) == [opening_prompt] and tally(tab) == "0 moves"
+  tab.click("Blue 7")
+  expect tab.texts(css(".penciled")) == ["7"]
 }
