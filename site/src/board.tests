@@ -1,5 +1,5 @@
-import test_tabs { css }
-import ./helpers { at_well, chalk, holdings, make, message, tally, wipe }
+import test_tabs { css, open_tab }
+import ./helpers { at_well, chalk, holdings, make, message, note, suppose, tally, wipe }
 
 with test_tabs
 
@@ -49,4 +49,23 @@ test "pencil marks are the player's own: they're free, may be wrong, and last un
   expect tally(tab) == "1 move"
   wipe(tab)
   expect tab.count(css(".penciled")) == 0
+}
+
+test "a chosen size outlasts moves, and its note keeps up with them" {
+  tab = open_tab("/")
+  tab.click("Blue 5")
+  make(tab, "+A AB +A AB")
+  expect note(tab) == "Blue could still take 5."
+  make(tab, "-B AB +A AB")
+  expect note(tab) == "Blue takes exactly 5 liters."
+}
+
+test "striking out the chosen size takes back the offer to chalk it" {
+  tab = at_well("Moon Pool", "+A AB +A AB +A AB")
+  tab.double_click("Blue 9")
+  expect tab.texts(css(".note button")) == ["Chalk 9 on Blue"]
+  suppose(tab, "Blue", "9")
+  tab.click("Strike out")
+  expect tab.count(css(".note button")) == 0 and tally(tab) == "6 moves"
+  expect note(tab) == "Blue can't take 9. Pour 3 ruled that out."
 }

@@ -1,5 +1,5 @@
 import test_tabs { css, open_tab }
-import ./helpers { at_well, holdings, make, proof_of_five }
+import ./helpers { at_well, holdings, make, note, proof_of_five }
 
 with test_tabs
 
@@ -20,7 +20,7 @@ test "each pour becomes a statement, and strikes the sizes that it contradicts" 
   expect tab.texts(css(".struck")) == ["6", "7", "8"]
   expect tab.texts(css(".standing")) == ["2 possibilities left"]
   tab.click("Blue 4")
-  expect tab.texts(css(".note p")) == ["Blue could still take 4."]
+  expect note(tab) == "Blue could still take 4."
 }
 
 test "a struck size names the pour that struck it" {
@@ -29,9 +29,9 @@ test "a struck size names the pour that struck it" {
   expect tab.texts(css(".statement")) == ["2B > 9", "2B > 6", "B < 6", "B > 3"]
   expect tab.texts(css(".chalked")) == ["5"] and tab.is_visible("Every size is known")
   tab.click("Blue 4, ruled out")
-  expect tab.texts(css(".note p")) == ["Blue can't take 4. Pour 4 ruled that out."]
+  expect note(tab) == "Blue can't take 4. Pour 4 ruled that out."
   tab.click("Blue 7, ruled out")
-  expect tab.texts(css(".note p")) == ["Blue can't take 7. Pour 2 ruled that out."]
+  expect note(tab) == "Blue can't take 7. Pour 2 ruled that out."
 }
 
 test "a pour between two unknown jars can strike sizes from both" {

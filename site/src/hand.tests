@@ -1,5 +1,5 @@
 import test_tabs { BrowserTab, css, open_tab }
-import ./helpers { holdings, message, open_touch_screen }
+import ./helpers { holdings, message, no_jar, open_touch_screen }
 
 with test_tabs
 
@@ -74,7 +74,18 @@ test "on any screen, a slip that a plain button forgives still pours, and a drag
 test "touching the well with no jar says what to do" {
   tab = open_tab("/")
   tab.click("The well")
-  expect message(tab) == "Pick up a jar first, and then choose where to take it."
+  expect message(tab) == no_jar
   tab.click("Amber jar")
   expect message(tab).starts_with("Amber takes 3 liters.")
+}
+
+test "a second finger that comes and goes doesn't change where a dragged jar lands" {
+  tab = open_touch_screen()
+  tab.finger_down("Amber jar", 20.0, 20.0)
+  tab.finger_move("The well", 20.0, 20.0)
+  tab.finger_down("Blue jar", 20.0, 20.0, finger: 2)
+  tab.finger_move("The palm", 20.0, 20.0, finger: 2)
+  tab.finger_up(finger: 2)
+  tab.finger_up()
+  expect message(tab) == "You filled Amber at the well."
 }

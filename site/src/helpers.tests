@@ -47,10 +47,12 @@ pub const proof_of_five = "+B BA -A BA +B BA -A BA"
 pub const opening = "+A AB +A AB -B AB +A AB"
 
 pub const not_done = "Another tab changed the journey, so that wasn't done."
+pub const no_jar = "Pick up a jar first, and then choose where to take it."
 
 pub fn message(tab: BrowserTab) -> Text { tab.texts(css(".message")).join("") }
 pub fn tally(tab: BrowserTab) -> Text { tab.texts(css(".tally")).join("") }
 pub fn holdings(tab: BrowserTab) -> List<Text> { tab.texts(css(".holding")) }
+pub fn note(tab: BrowserTab) -> Text { tab.texts(css(".note p")).join("") }
 pub fn stars(tab: BrowserTab) -> List<Text> { tab.texts(css(".trail .stars")) }
 pub fn travel_to(tab: BrowserTab, well: Str) { tab.click(css(".place", text: well)) }
 

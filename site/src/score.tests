@@ -103,6 +103,27 @@ test "an empty jar waits for the chalk like any other, and leaves a hint paid fo
   expect message(tab) == "The guide says: “Take Blue to Zahra.”" and tally(tab) == "9 moves"
 }
 
+test "a win that beats the guide says by how much" {
+  tab = at_well("Salt Flats", "+C CA -A CB CA BC +B BC AB")
+  serve(tab, "Coral", "Zahra")
+  make(tab, "+C CB")
+  serve(tab, "Coral", "Idris")
+  expect tab.texts(css(".verdict p")) == ["You took 13 moves, and beat the guide by 4."]
+  expect tab.texts(css(".award")) == ["★★★"]
+}
+
+test "half as many moves again as par earn two stars, and one more earns one" {
+  set_time_limit(120s)
+  tab = open_tab("/")
+  make(tab, "{opening} +A -A +A -A +A")
+  serve(tab, "Blue", "Zahra")
+  expect tally(tab) == "14 moves" and tab.texts(css(".award")) == ["★☆☆"]
+  tab.click("Start over")
+  make(tab, "{opening} +A -A +A -A")
+  serve(tab, "Blue", "Zahra")
+  expect tally(tab) == "13 moves" and tab.texts(css(".award")) == ["★★☆"]
+}
+
 fn obey_hint(tab: BrowserTab) {
   tab.click("Hint")
   hint = message(tab).replace("The guide says: “", "").replace("”", "").replace(".", "")

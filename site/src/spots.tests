@@ -1,5 +1,5 @@
 import test_tabs { BrowserTab, css, open_tab, wait }
-import ./helpers { make, message, open_touch_screen, opening, tally, travel_to }
+import ./helpers { make, message, no_jar, open_touch_screen, opening, tally, travel_to }
 
 with test_tabs
 
@@ -12,6 +12,8 @@ const hind_leg = (626.0, 265.0)
 const sand_by_her_tail = (645.0, 236.0)
 const seated_rump = (627.0, 268.0)
 const idris_muzzle = (634.0, 136.0)
+const idris_blanket = (744.0, 165.0)
+const idris_rump = (795.0, 204.0)
 const sky_over_idris = (760.0, 80.0)
 
 // These leave Zahra's 8 liters in Blue.
@@ -31,22 +33,27 @@ fn in_pixels(tab: BrowserTab, at: (F64, F64)) -> (F64, F64) {
   (at.0 * scale, at.1 * scale)
 }
 
-fn take_jar(tab: BrowserTab, jar: Str, gesture: Gesture, at: (F64, F64)) {
+fn point_to(tab: BrowserTab, at: (F64, F64)) {
   (x, y) = in_pixels(tab, at)
+  tab.point_at(css("#scene"), x, y)
+}
+
+fn take_jar(tab: BrowserTab, jar: Str, gesture: Gesture, at: (F64, F64)) {
   match gesture {
     :press => {
       tab.click("{jar} jar")
-      tab.point_at(css("#scene"), x, y)
+      point_to(tab, at)
       tab.pointer_down()
       tab.pointer_up()
     }
     :drag => {
       tab.hover("{jar} jar")
       tab.pointer_down()
-      tab.point_at(css("#scene"), x, y)
+      point_to(tab, at)
       tab.pointer_up()
     }
     :tap => {
+      (x, y) = in_pixels(tab, at)
       tab.tap("{jar} jar")
       tab.finger_down(css("#scene"), x, y)
       tab.finger_up()
@@ -85,4 +92,17 @@ test "the last camel's rump takes a jar too, and the sand far behind it doesn't"
   tab.press("escape")
   take_jar(tab, "Blue", gesture, (711.0, 204.0))
   expect message(tab) == "Zahra drank exactly 4 liters."
+}
+
+test "a key serves the camel that has the focus, wherever the mouse rests" {
+  set_time_limit(120s)
+  tab = open_for(:press, "Lone Palm", eight_liters)
+  tab.click("Blue jar")
+  point_to(tab, idris_blanket)
+  tab.press_in("Zahra, who wants 8 liters", "enter")
+  expect message(tab) == "Zahra drank exactly 8 liters." and tally(tab) == "18 moves"
+  point_to(tab, idris_rump)
+  tab.pointer_down()
+  tab.pointer_up()
+  expect message(tab) == no_jar and tally(tab) == "18 moves"
 }

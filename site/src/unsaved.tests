@@ -1,7 +1,8 @@
 // What becomes of moves and stars that couldn't be saved.
 import test_tabs { BrowserTab, css, open_tab }
 import ./helpers {
-  has_notice, holdings, make, message, opening, serve, stars, tally, travel_to, wipe,
+  has_notice, holdings, make, message, opening, serve, stars, suppose, suppositions, tally,
+  travel_to, wipe,
 }
 
 with test_tabs
@@ -95,4 +96,20 @@ test "a game that has outrun its save isn't taken for one that has fallen behind
   make(tab, "BA")
   tab.reload()
   expect tab.texts(css(".statement")) == ["B < 6", "B > 3"]
+}
+
+test "after an unsaved win, a wipe and marks leave the notice dismissed, and a reload saves them" {
+  set_time_limit(120s)
+  tab = with_unsaved_win()
+  tab.click("Dismiss")
+  tab.click("Start over")
+  travel_to(tab, "Moon Pool")
+  tab.click("Blue 4")
+  suppose(tab, "Blue", "9")
+  expect not has_notice(tab)
+  tab.set_storage_full(false)
+  tab.reload()
+  expect tab.texts(css(".penciled")) == ["4"] and suppositions(tab) == "B 9"
+  travel_to(tab, "Town Gate")
+  expect stars(tab)[0] == "★★★" and tally(tab) == "0 moves"
 }

@@ -1,7 +1,7 @@
 // Start over and New jars. Nothing of a game outlasts its wipe, and only a wipe takes the player's
 // choice of a size.
 import test_tabs { BrowserTab, css, open_tab }
-import ./helpers { at_well, holdings, make, suppose, suppositions, tally, wipe }
+import ./helpers { at_well, holdings, make, note, suppose, suppositions, tally, wipe }
 
 with test_tabs
 
@@ -120,4 +120,12 @@ test "a wipe, in this tab or another, takes back the offer to chalk, and declini
   expect tab.texts(css(".note")) == [opening_prompt] and tally(tab) == "0 moves"
   tab.click("Blue 7")
   expect tab.texts(css(".penciled")) == ["7"]
+}
+
+test "another tab's new jars take the choice and the jar in hand, even before any move" {
+  tab = open_tab("/")
+  for label in ["Blue 7", "Amber jar"] { tab.click(label) }
+  expect note(tab) == "Blue could still take 7." and tab.count(css(".held")) == 1
+  open_tab("/").click("New jars")
+  expect note(tab) == "Choose a size to see where it stands." and tab.count(css(".held")) == 0
 }
