@@ -26,7 +26,7 @@ view Page() {
     <Trail/>
     <main>
       <tabs.Panel id="wells" class="panel">
-        <Camp key="{session.well.name} {session.seed}"/>
+        <Camp key={session.deal}/>
       </tabs.Panel>
     </main>
     if session.has_unsaved_notice { <UnsavedNotice/> }

@@ -9,14 +9,11 @@ import ./session
 
 pub view SizeBoard(game: Game) {
   var chosen: Guess? = none
-  var last_seen = session.stop.visit
 
-  // A choice lasts only as long as the game that it was made in, whichever tab ends that.
   task forget_choice {
-    restart on session.stop
+    restart on session.attempt
 
-    if not session.stop.visit.goes_on_from(@last_seen) { @chosen = none }
-    @last_seen = session.stop.visit
+    @chosen = none
   }
 
   // A size that's left to the player goes from plain to penciled out to chosen, and back.

@@ -41,7 +41,7 @@ pub live hovered: Spot? = @grip?.over
 
 // The game can also change under the player's hand, as when another tab makes a move.
 task let_go {
-  restart on session.game, session.wipes
+  restart on session.position
 
   put_down()
 }

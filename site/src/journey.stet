@@ -30,6 +30,13 @@ pub fn Journey.visit(self, well: Well) -> Visit {
 // The well that a tab is showing, and the game there.
 pub data Stop { well: Well, visit: Visit }
 
+pub fn Stop.goes_on_from(self, earlier: Stop) -> Bool {
+  @well == earlier.well and @visit.goes_on_from(earlier.visit)
+}
+
+// How far an attempt at a well has got. A supposition is only a thought, so it's left out.
+pub data Progress { attempt: Int, act_count: Int, penciled: List<Guess> }
+
 // Puts `latest` in place of the game that the player was shown. It's refused if another tab has
 // played on or moved the caravan since.
 pub fn Journey.record(edit self, shown: Stop, latest: Visit) -> Bool {

@@ -6,7 +6,7 @@ import ./clue { no_sizes }
 import ./game { Act, Game, Report }
 import ./guide
 import ./jars { Jar, Liters }
-import ./journey { Journey, Stars, Stop, Visit, stars_for }
+import ./journey { Journey, Progress, Stars, Stop, Visit, stars_for }
 import ./layout { Layout }
 import ./ledger { Guess }
 import ./narration
@@ -19,7 +19,7 @@ pub data News { report: Report, proved: List<Guess> }
 pub var news: News? = none
 
 // How this tab left the game that the news is about.
-var reported: Stop? = none
+var reported: Progress? = none
 
 // Whether the message is that a gesture was dropped. Unlike the news, this outlasts the other tab's
 // next move, which may come before the player has read it.
@@ -40,7 +40,6 @@ live other_tabs = storage.watch(save_key, on.outside_change: rejoin())
 pub live well = @saved.value.at
 pub live stop = Stop { well: @well, visit: @visit }
 pub live seed = @visit.seed
-pub live wipes = @visit.wipes
 pub live penciled = @visit.penciled
 pub live supposed = still_supposed(@game, @visit.supposed)
 pub live has_begun = @game.moves > 0 or not @penciled.is_empty() or @supposed != no_sizes
@@ -50,8 +49,37 @@ pub live stars = stars_of(@game)
 pub live places = Layout { jar_count: @game.jar_count(), camel_count: @game.rations().size }
 
 live visit = @saved.value.visit(@well)
-live played = Stop { well: @well, visit: Visit { ..@visit, supposed: no_sizes, stars: 0 } }
 live dealt = @well.deal(@seed)
+
+// Is this still the same game? Whatever a tab keeps outside the save lasts until one of these four
+// changes, whichever tab changed it. A supposition or a star changes none of them.
+
+// The camp stays drawn, and keeps the focus, until there's another well or other jars.
+pub live deal = "{@well.name} {@seed}"
+
+// A chosen size lasts through moves and marks, until the game is wiped or another takes its place.
+pub var attempt = 0
+
+// A jar in hand lasts through marks too, but a wipe or any change to the game puts it down.
+pub live position = (@game, @visit.wipes)
+
+// The news is about one point in the game, which even a pencil mark moves on.
+live progress = Progress { attempt: @attempt, act_count: @visit.acts.size, penciled: @penciled }
+
+var last_stop = @stop
+
+task count_attempts {
+  restart on @stop
+
+  if not @stop.goes_on_from(@last_stop) { @attempt += 1 }
+  @last_stop = @stop
+}
+
+task end_old_news {
+  restart on @progress
+
+  if @reported != @progress { @news = none }
+}
 
 pub live message = match @news {
   some(news) =>
@@ -69,8 +97,6 @@ task check_the_save {
 
 // An open tab keeps its journey if the save is damaged, but starts afresh if it's removed.
 fn catch_up() {
-  // Another tab that only supposes a size, or hands in its stars, leaves the message alone.
-  if @reported != @played { @news = none }
   if @saved.found is none { tell_of_loss() }
 }
 
@@ -129,8 +155,8 @@ task give_back_stars {
 
 pub fn best_stars(place: Well) -> Stars { @saved.value.visit(place).stars }
 
-fn stars_of(played: Game) -> Stars {
-  if played.is_won() { stars_for(played.moves, @par) } else { 0 }
+fn stars_of(game: Game) -> Stars {
+  if game.is_won() { stars_for(game.moves, @par) } else { 0 }
 }
 
 // This does nothing, and returns none, once the game is won, or if this tab had fallen behind.
@@ -149,7 +175,7 @@ pub fn play(act: Act) -> News? {
 
   if next.is_won() { @is_notice_dismissed = false }
   @has_dropped = false
-  @reported = @played
+  @reported = @progress
   @news = News { report, proved }
   @news
 }
@@ -157,7 +183,7 @@ pub fn play(act: Act) -> News? {
 pub fn toggle_pencil(guess: Guess) {
   others = @penciled.filter(other => other != guess)
   marks = if @penciled.has(guess) { others } else { others + [guess] }
-  if save(@stop, Visit { ..@visit, penciled: marks }) { @reported = @played }
+  if save(@stop, Visit { ..@visit, penciled: marks }) { @reported = @progress }
 }
 
 // With none, this takes the jar's supposed size back.
