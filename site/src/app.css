@@ -6,21 +6,6 @@ h1 { margin: 0; font-size: clamp(1.25rem, 4vw, 1.7rem) }
 .panel { margin: 0; padding: 0 }
 .camp, .yard, .desk { display: flex; flex-direction: column; gap: 0.5rem }
 
-/* The message stays in sight as the page scrolls. There's always room for the longest, so that the
-   jars don't jump under the pointer. */
-.message {
-  position: sticky;
-  top: 0;
-  z-index: 1;
-  display: grid;
-  align-items: center;
-  min-height: 2lh;
-  margin: 0;
-  background: var(--background);
-  font: 1.15rem / 1.25 var(--font-heading);
-  font-variant-numeric: lining-nums;
-}
-
 .unsaved {
   position: fixed;
   inset: auto 0 1rem;
@@ -47,8 +32,4 @@ h1 { margin: 0; font-size: clamp(1.25rem, 4vw, 1.7rem) }
 @media (width >= 60rem) {
   .camp { display: grid; grid-template-columns: minmax(0, 1fr) 26rem; gap: 1.2rem }
   .desk { min-height: 37rem }
-}
-
-@media (width < 40rem) {
-  .message { min-height: 3lh; font-size: 1rem }
 }

@@ -4,9 +4,9 @@ import widgets/tabs
 import widgets/toasts
 import widgets/tooltips
 import ./book { LedgerBook }
-import ./hand
 import ./help { Help }
 import ./keys
+import ./message { Message }
 import ./scene { Scene }
 import ./score { Farewell, ScoreBar }
 import ./session
@@ -57,7 +57,7 @@ view UnsavedNotice() {
 view Camp() {
   <div class="camp">
     <div class="yard">
-      <Message/>
+      <Message game={session.game}/>
       <Scene game={session.game}/>
       if session.game.is_won() { <Farewell/> } else { <JarTags game={session.game}/> }
     </div>
@@ -67,17 +67,4 @@ view Camp() {
       <LedgerBook game={session.game}/>
     </div>
   </div>
-}
-
-view Message() {
-  <p class="message" role="status">
-    if session.has_dropped {
-      // Another well or new jars draw the status afresh, and then only an alert is announced.
-      <span role="alert">"Another tab changed the journey, so that wasn't done."</span>
-    } else if hand.lacks_jar {
-      "Pick up a jar first, and then choose where to take it."
-    } else {
-      {session.message}
-    }
-  </p>
 }

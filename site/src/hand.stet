@@ -2,6 +2,7 @@
 import ./game { Act }
 import ./jars { Jar }
 import ./layout { Point, Spot }
+import ./message
 import ./session
 import ./sound
 
@@ -23,9 +24,6 @@ var grip: Grip? = none
 
 // A mouse sends a click after a drag, which mustn't count as a touch of its own.
 var has_dragged = false
-
-// Whether the player has just touched something that needs a jar, without holding one.
-pub var lacks_jar = false
 
 // How far from its place the latest move's jar was dropped, which is where its trip starts.
 pub var drop_offset = Point {}
@@ -52,7 +50,15 @@ pub fn play(act: Act) {
   if session.play(act) is some(news) { sound.announce(news) }
 }
 
-pub fn put_down() { (@held, @grip, @lacks_jar) = (none, none, false) }
+pub fn put_down() {
+  hold(none)
+  @grip = none
+}
+
+fn hold(jar: Jar?) {
+  @held = jar
+  message.hear(:took_or_put_down_jar)
+}
 
 // The first touch picks a jar up, and the second uses it or puts it down.
 pub fn touch(spot: Spot) {
@@ -60,10 +66,9 @@ pub fn touch(spot: Spot) {
   if @held is some(jar) {
     if spot == :jar(jar) { put_down() } else { play(spot.act_with(jar)) }
   } else if spot is :jar(jar) {
-    (@held, @lacks_jar) = (jar, false)
+    hold(jar)
   } else {
-    @lacks_jar = true
-    session.forget_drop()
+    message.hear(:touched_without_jar)
   }
 }
 
@@ -81,7 +86,8 @@ pub fn move(pointer: Int, at: Point, over: Spot?, units_per_pixel: F64) {
   if @grip is some(grip) and grip.pointer == pointer {
     pixels = at.minus(grip.start).length() / units_per_pixel
     if not grip.is_drag and pixels < drag_pixels { return }
-    (@held, @has_dragged, @lacks_jar) = (grip.jar, true, false)
+    hold(grip.jar)
+    @has_dragged = true
     @grip = Grip { ..grip, at, over, is_drag: true }
   }
 }

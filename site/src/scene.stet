@@ -4,6 +4,7 @@ import ./game { Game }
 import ./hand
 import ./jars { Jar }
 import ./layout { Point }
+import ./message
 import ./pottery { Outlines, Pot }
 import ./scenery
 import ./session
@@ -11,7 +12,7 @@ import ./spots { SpotButtons }
 import ./trip { Trip, trip_for }
 
 pub view Scene(game: Game) {
-  live trip = if session.news is some(news) { trip_for(news.report, session.places) } else { none }
+  live trip = if message.news is some(news) { trip_for(news.report, session.places) } else { none }
 
   // A jar that's on the move is drawn last, so that it passes in front of the others.
   live jars = List.filled_by(game.jar_count(), jar => jar).sorted_by(jar => @trip?.jar == jar)
@@ -31,7 +32,7 @@ pub view Scene(game: Game) {
       <scenery.Palm/>
       <scenery.WellHead
         key={game.moves}
-        is_drawing={session.news?.report is some(:moved(:filled(_)))}
+        is_drawing={message.news?.report is some(:moved(:filled(_)))}
       />
       for camel, ration in game.rations() key camel {
         <g transform="translate({session.places.camel_x(camel)} {layout.yard_y})">

@@ -3,27 +3,15 @@ import json
 import storage
 import widgets/toasts
 import ./clue { no_sizes }
-import ./game { Act, Game, Report }
+import ./game { Act, Game }
 import ./guide
 import ./jars { Jar, Liters }
 import ./journey { Journey, Progress, Stars, Stop, Visit, stars_for }
 import ./layout { Layout }
 import ./ledger { Guess }
-import ./narration
+import ./message { News }
 import ./reckoning { still_supposed }
 import ./route { Well }
-
-// What came of the latest act, with the sizes that it got chalked.
-pub data News { report: Report, proved: List<Guess> }
-
-pub var news: News? = none
-
-// How this tab left the game that the news is about.
-var reported: Progress? = none
-
-// Whether the message is that a gesture was dropped. Unlike the news, this outlasts the other tab's
-// next move, which may come before the player has read it.
-pub var has_dropped = false
 
 const save_key = "journey"
 
@@ -75,16 +63,10 @@ task count_attempts {
   @last_stop = @stop
 }
 
-task end_old_news {
+task tell_of_progress {
   restart on @progress
 
-  if @reported != @progress { @news = none }
-}
-
-pub live message = match @news {
-  some(news) =>
-    narration.report_text(@game, news.report) + narration.proved_text(@game, news.proved)
-  none => narration.situation(@game)
+  message.hear(:game_changed(@progress))
 }
 
 task check_the_save {
@@ -174,16 +156,15 @@ pub fn play(act: Act) -> News? {
   }
 
   if next.is_won() { @is_notice_dismissed = false }
-  @has_dropped = false
-  @reported = @progress
-  @news = News { report, proved }
-  @news
+  news = News { report, proved }
+  message.hear(:acted(news, @progress))
+  news
 }
 
 pub fn toggle_pencil(guess: Guess) {
   others = @penciled.filter(other => other != guess)
   marks = if @penciled.has(guess) { others } else { others + [guess] }
-  if save(@stop, Visit { ..@visit, penciled: marks }) { @reported = @progress }
+  if save(@stop, Visit { ..@visit, penciled: marks }) { message.hear(:penciled(@progress)) }
 }
 
 // With none, this takes the jar's supposed size back.
@@ -196,22 +177,18 @@ pub fn suppose(jar: Jar, size: Liters?) {
 pub fn rub_out() { _ = save(@stop, @visit.supposing(no_sizes)) }
 
 pub fn travel_to(place: Well) {
+  message.hear(:left_game)
   change(journey => journey.at = place)
-  @has_dropped = false
-  @news = none
 }
 
 pub fn begin(shown: Stop, new_seed: Int) {
-  if save(shown, shown.visit.wiped(new_seed)) { @has_dropped = false }
-  @news = none
+  message.hear(:left_game)
+  _ = save(shown, shown.visit.wiped(new_seed))
 }
-
-// Makes way for a message that isn't about an act.
-pub fn forget_drop() { @has_dropped = false }
 
 // If it's refused, the tab now shows the newer game, and says so.
 fn save(shown: Stop, latest: Visit) -> Bool {
   is_recorded = change(journey => journey.record(shown, latest))
-  if not is_recorded { @has_dropped = true }
+  if not is_recorded { message.hear(:dropped_gesture) }
   is_recorded
 }

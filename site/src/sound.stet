@@ -2,7 +2,7 @@
 import browser
 import icons { Icon }
 import storage
-import ./session { News }
+import ./message { News }
 
 // A note slides from `pitch` to `pitch * bend` hertz. Its times are in seconds.
 data Note { start: F64, pitch: F64, bend: F64 = 1.0, length: F64 = 0.5 }
