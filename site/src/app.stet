@@ -7,6 +7,7 @@ import ./book { LedgerBook }
 import ./help { Help }
 import ./keys
 import ./message { Message }
+import ./saving
 import ./scene { Scene }
 import ./score { Farewell, ScoreBar }
 import ./session
@@ -29,7 +30,7 @@ view Page() {
         <Camp key={session.deal}/>
       </tabs.Panel>
     </main>
-    if session.has_unsaved_notice { <UnsavedNotice/> }
+    if saving.has_notice { <UnsavedNotice/> }
     <dialog.ConfirmDialog/>
     <toasts.ToastList/>
     <tooltips.Tooltips/>
@@ -50,7 +51,7 @@ view Masthead() {
 view UnsavedNotice() {
   <div class="unsaved" role="alert">
     <p>"Your changes couldn't be saved on this device."</p>
-    <button class="small" on.click={session.dismiss_notice()}>"Dismiss"</button>
+    <button class="small" on.click={saving.dismiss_notice()}>"Dismiss"</button>
   </div>
 }
 

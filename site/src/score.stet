@@ -45,7 +45,7 @@ fn begin_again(seed: Int) {
     if not await dialog.confirm("Wipe the ledger?", detail: detail, accept: "Wipe it") { return }
   }
 
-  session.begin(shown, seed)
+  session.wipe(shown, seed)
 }
 
 pub view Farewell() {

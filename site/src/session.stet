@@ -1,31 +1,17 @@
-// The journey, and the game at the well where the caravan stands.
-import json
-import storage
-import widgets/toasts
+// The game at the well where the caravan stands, and what the player can do to it.
 import ./clue { no_sizes }
 import ./game { Act, Game }
 import ./guide
 import ./jars { Jar, Liters }
-import ./journey { Journey, Progress, Stars, Stop, Visit, stars_for }
+import ./journey { Progress, Stars, Stop, Visit, stars_for }
 import ./layout { Layout }
 import ./ledger { Guess }
 import ./message { News }
 import ./reckoning { still_supposed }
 import ./route { Well }
+import ./saving
 
-const save_key = "journey"
-
-// The slot's own notice can't be brought back once it's dismissed, so the page draws one.
-live saved = storage.slot(save_key, Journey {}, shows_notice: false, on.outside_change: catch_up())
-var is_notice_dismissed = false
-pub live has_unsaved_notice = @saved.has_failed and not @is_notice_dismissed
-
-// After a failed save, the slot doesn't hear other tabs. They're watched for any change to the text
-// that was in storage then.
-var text_at_failure: Text? = none
-live other_tabs = storage.watch(save_key, on.outside_change: rejoin())
-
-pub live well = @saved.value.at
+pub live well = saving.journey.at
 pub live stop = Stop { well: @well, visit: @visit }
 pub live seed = @visit.seed
 pub live penciled = @visit.penciled
@@ -36,7 +22,7 @@ pub live par = guide.par(@dealt)
 pub live stars = stars_of(@game)
 pub live places = Layout { jar_count: @game.jar_count(), camel_count: @game.rations().size }
 
-live visit = @saved.value.visit(@well)
+live visit = saving.journey.visit(@well)
 live dealt = @well.deal(@seed)
 
 // Is this still the same game? Whatever a tab keeps outside the save lasts until one of these four
@@ -69,73 +55,14 @@ task tell_of_progress {
   message.hear(:game_changed(@progress))
 }
 
-task check_the_save {
-  if not @saved.is_unreadable { return }
-
-  // A screen reader announces what's added to the list of toasts, so that has to be drawn first.
-  await next_draw()
-  tell_of_loss()
-}
-
-// An open tab keeps its journey if the save is damaged, but starts afresh if it's removed.
-fn catch_up() {
-  if @saved.found is none { tell_of_loss() }
-}
-
-fn tell_of_loss() {
-  text = "Your saved journey couldn't be read, so a new one has begun."
-  toasts.show(text, kind: :error, duration: 0s)
-}
-
-// Every change to the journey goes through here.
-fn change<R: Owned>(make_change: pure fn(edit Journey) -> R) -> R {
-  rejoin()
-  answer = @saved.change(make_change)
-  note_save()
-  answer
-}
-
-// A slot that has failed won't change a save that has changed since, even when there's room. So
-// another tab's journey replaces this tab's unsaved moves, and gets its stars. A save that's been
-// removed or damaged has nothing to replace them with.
-fn rejoin() {
-  if not @saved.has_failed { return }
-  text = Storage.get(:local, save_key)
-  if text == @text_at_failure { return }
-  newer = if text is some(found) { json.try_decode<Journey>(found) } else { none }
-  @saved.set(newer?.with_stars_of(@saved.value) else @saved.value)
-  note_save()
-  catch_up()
-}
-
-fn note_save() {
-  if @saved.has_failed {
-    @text_at_failure = Storage.get(:local, save_key)
-  } else {
-    @is_notice_dismissed = false
-  }
-}
-
-pub fn dismiss_notice() { @is_notice_dismissed = true }
-
-// There may be room by now, and no later gesture to find that out.
-task save_on_leaving {
-  run while @saved.has_failed
-
-  loop {
-    await Window.wait_for(["pagehide"])
-    change(_ => {})
-  }
-}
-
 task give_back_stars {
   for place in Well.all {
-    owed = @saved.value.stars_owed(place) else continue
-    change(journey => journey.award(place, owed))
+    owed = saving.journey.stars_owed(place) else continue
+    saving.change_journey(journey => journey.award(place, owed))
   }
 }
 
-pub fn best_stars(place: Well) -> Stars { @saved.value.visit(place).stars }
+pub fn best_stars(place: Well) -> Stars { saving.journey.visit(place).stars }
 
 fn stars_of(game: Game) -> Stars {
   if game.is_won() { stars_for(game.moves, @par) } else { 0 }
@@ -147,15 +74,13 @@ pub fn play(act: Act) -> News? {
   var next = copy @game
   report = next.play(act)
   proved = next.chalk_marks().filter(mark => @game.chalked_size(mark.jar) is none)
-  if next != @game {
-    latest = Visit { ..@visit.after(act), stars: stars_of(next) }
-    if not save(@stop, latest) { return none }
-  } else if @saved.has_failed {
-    // Even an act that changes nothing has to find out if the unsaved moves have been replaced.
-    if not save(@stop, @visit) { return none }
+  is_done = if next == @game {
+    saving.confirm_game(@stop)
+  } else {
+    saving.record_act(@stop, act, stars_of(next))
   }
 
-  if next.is_won() { @is_notice_dismissed = false }
+  if not is_done { return none }
   news = News { report, proved }
   message.hear(:acted(news, @progress))
   news
@@ -164,31 +89,27 @@ pub fn play(act: Act) -> News? {
 pub fn toggle_pencil(guess: Guess) {
   others = @penciled.filter(other => other != guess)
   marks = if @penciled.has(guess) { others } else { others + [guess] }
-  if save(@stop, Visit { ..@visit, penciled: marks }) { message.hear(:penciled(@progress)) }
+  if saving.record(@stop, Visit { ..@visit, penciled: marks }) {
+    message.hear(:penciled(@progress))
+  }
 }
 
 // With none, this takes the jar's supposed size back.
 pub fn suppose(jar: Jar, size: Liters?) {
   var sizes = copy @supposed
   sizes[jar] = size
-  _ = save(@stop, @visit.supposing(sizes))
+  _ = saving.record(@stop, @visit.supposing(sizes))
 }
 
-pub fn rub_out() { _ = save(@stop, @visit.supposing(no_sizes)) }
+pub fn rub_out() { _ = saving.record(@stop, @visit.supposing(no_sizes)) }
 
 pub fn travel_to(place: Well) {
   message.hear(:left_game)
-  change(journey => journey.at = place)
+  saving.change_journey(journey => journey.at = place)
 }
 
-pub fn begin(shown: Stop, new_seed: Int) {
+// `shown` is the game that the player agreed to wipe.
+pub fn wipe(shown: Stop, new_seed: Int) {
   message.hear(:left_game)
-  _ = save(shown, shown.visit.wiped(new_seed))
-}
-
-// If it's refused, the tab now shows the newer game, and says so.
-fn save(shown: Stop, latest: Visit) -> Bool {
-  is_recorded = change(journey => journey.record(shown, latest))
-  if not is_recorded { message.hear(:dropped_gesture) }
-  is_recorded
+  _ = saving.record(shown, shown.visit.wiped(new_seed))
 }
