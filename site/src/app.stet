@@ -7,6 +7,7 @@ import ./book { LedgerBook }
 import ./help { Help }
 import ./keys
 import ./message { Message }
+import ./old_saves
 import ./saving
 import ./scene { Scene }
 import ./score { Farewell, ScoreBar }
@@ -15,6 +16,8 @@ import ./slate { Slate }
 import ./sound { SoundSwitch }
 import ./tags { JarTags }
 import ./trail { Trail }
+
+task mend_old_saves { old_saves.give_back_stars() }
 
 view Page() {
   <div

@@ -3,7 +3,6 @@
 import json { Json }
 import ./clue { SomeSizes, no_sizes }
 import ./game { Act }
-import ./guide
 import ./ledger { Guess }
 import ./route { Well }
 
@@ -115,25 +114,6 @@ pub proof fn supposing_changes_no_game(
 fn Journey.then_supposing(take self, shown: Stop, supposed: SomeSizes) -> Journey {
   _ = @record(shown, shown.visit.supposing(supposed))
   self
-}
-
-// Offering an empty jar once cost a move, so a win that has such an offer may have been saved with
-// too few stars. This is what it earns today, if that's more.
-pub fn Journey.stars_owed(self, well: Well) -> Stars? {
-  visit = @visit(well)
-
-  // Dealing is slow and par is slower, so most games are passed over before either.
-  offers = visit.acts.count(act => act is :offer(_, _))
-  if visit.stars is 0 | 3 or offers <= well.camels { return none }
-  dealt = well.deal(visit.seed)
-  var game = copy dealt, is_refunded = false
-  for act in visit.acts {
-    if game.play(act) is :nothing_to_offer(_) { is_refunded = true }
-  }
-
-  if not is_refunded or not game.is_won() { return none }
-  stars = stars_for(game.moves, guide.par(dealt))
-  if stars > visit.stars { stars } else { none }
 }
 
 pub fn Journey.award(edit self, well: Well, stars: Stars) {

@@ -1,9 +1,7 @@
-// A win that was saved when offering an empty jar cost a move.
 import test_tabs { css, open_tab }
 import ./game { Act }
 import ./helpers { has_notice, journey_at, stars, store_journey, tally, travel_to }
-import ./journey { Journey, Visit }
-import ./route { Well }
+import ./journey { Journey }
 
 with test_tabs
 

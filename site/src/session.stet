@@ -55,13 +55,6 @@ task tell_of_progress {
   message.hear(:game_changed(@progress))
 }
 
-task give_back_stars {
-  for place in Well.all {
-    owed = saving.journey.stars_owed(place) else continue
-    saving.change_journey(journey => journey.award(place, owed))
-  }
-}
-
 pub fn best_stars(place: Well) -> Stars { saving.journey.visit(place).stars }
 
 fn stars_of(game: Game) -> Stars {
