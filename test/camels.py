@@ -116,12 +116,31 @@ def try_screen(gestures, drinkers, **screen):
             try_outlines(tab, gestures, drinkers[:count])
 
 
+def try_a_finger():
+    """A finger lights a camel when it drags a jar there, but not when it slips during a tap."""
+    with open_browser() as browser:
+        tab = Tab(browser, has_touch=True)
+        tab.make("+A AB +A AB -B AB +A AB")
+        jar, camel = tab.run("""return ['Blue jar', 'Zahra'].map(label =>
+            document.querySelector(`[aria-label^="${label}"]`).getBoundingClientRect().toJSON())""")
+        for start, lit in [(camel, []), (jar, ["Zahra"])]:
+            tab.press("Blue jar")
+            for kind, box, inset in [("touchStart", start, 60), ("touchMove", camel, 64)]:
+                point = {"x": box["x"] + inset, "y": box["y"] + 60}
+                tab.call("Input.dispatchTouchEvent", type=kind, touchPoints=[point])
+            tab.run("await new Promise(requestAnimationFrame)")
+            assert tab.text(".target") == "Serve", start
+            assert lit_camels(tab) == lit, start
+            tab.call("Input.dispatchTouchEvent", type="touchCancel", touchPoints=[])
+
+
 # Each camel is tried standing and sitting, beside one that stands. With an odd number of
 # gestures, each of them gets both ends of a camel.
 with ThreadPoolExecutor() as pool:
     screens = [
         pool.submit(try_screen, [press, drag, drag], ["Idris", "Zahra"], width=1280, height=800),
         pool.submit(try_screen, [tap], ["Noor", "Zahra"], width=360, height=740, has_touch=True),
+        pool.submit(try_a_finger),
     ]
     for screen in screens:
         screen.result()

@@ -10,17 +10,14 @@ import ./sound
 // slips just as far when the picture is small.
 const drag_pixels = 15.0
 
-data Grip {
-  jar: Jar,
-  pointer: Int,
-  start: Point,
-  at: Point,
-  over: Spot? = none,
-  is_drag: Bool = false,
-}
+data Grip { jar: Jar, pointer: Int, start: Point, at: Point, is_drag: Bool = false }
 
 pub var held: Jar? = none
 var grip: Grip? = none
+
+// What the pointer is over, which a click or a dropped jar would go to. During a drag, only the
+// pointer that's dragging counts.
+pub var target: Spot? = none
 
 // A mouse sends a click after a drag, which mustn't count as a touch of its own.
 var has_dragged = false
@@ -28,14 +25,13 @@ var has_dragged = false
 // How far from its place the latest move's jar was dropped, which is where its trip starts.
 pub var drop_offset = Point {}
 
+pub live is_dragging = @drag_offset is not none
+
 pub live drag_offset: Point? = if @grip is some(grip) and grip.is_drag {
   grip.at.minus(grip.start)
 } else {
   none
 }
-
-// What would get the jar that's being dragged.
-pub live hovered: Spot? = @grip?.over
 
 // The game can also change under the player's hand, as when another tab makes a move.
 task let_go {
@@ -83,18 +79,26 @@ pub fn press(spot: Spot?, pointer: Int, at: Point) {
 }
 
 pub fn move(pointer: Int, at: Point, over: Spot?, units_per_pixel: F64) {
+  aim(pointer, over)
   if @grip is some(grip) and grip.pointer == pointer {
     pixels = at.minus(grip.start).length() / units_per_pixel
     if not grip.is_drag and pixels < drag_pixels { return }
     hold(grip.jar)
     @has_dragged = true
-    @grip = Grip { ..grip, at, over, is_drag: true }
+    @grip = Grip { ..grip, at, is_drag: true }
   }
+}
+
+pub fn aim(pointer: Int, over: Spot?) {
+  if not @is_dragging or @grip?.pointer == pointer { @target = over }
 }
 
 pub fn release(pointer: Int) {
   if @grip?.pointer != pointer { return }
-  if @hovered is some(spot) { touch(spot) } else if @drag_offset is not none { put_down() }
+  if @is_dragging {
+    if @target is some(spot) { touch(spot) } else { put_down() }
+  }
+
   @grip = none
 }
 

@@ -69,6 +69,8 @@ pub fn Layout.area(self, spot: Spot) -> Area {
   }
 }
 
+// The spot whose area has this point. A camel may be drawn outside its own, which spots.stet sees
+// to.
 pub fn Layout.spot_at(self, point: Point) -> Spot? {
   for spot in @spots() {
     area = @area(spot)

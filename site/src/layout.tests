@@ -1,4 +1,4 @@
-test "a jar that's dropped on anything lands on just that, however many jars and camels there are" {
+test "the corners of each spot's area belong to that spot, however many jars and camels there are" {
   places = Layout { jar_count: each(2..5), camel_count: each(1..4) }
   expect places.spots().size == places.jar_count + places.camel_count + 2
   for spot in places.spots() {

@@ -17,12 +17,12 @@ pub view Scene(game: Game) {
   // A jar that's on the move is drawn last, so that it passes in front of the others.
   live jars = List.filled_by(game.jar_count(), jar => jar).sorted_by(jar => @trip?.jar == jar)
 
-  <div id="scene" class="scene" on.pointerleave={spots.leave()}>
+  <div id="scene" class="scene" on.pointerleave={hand.aim(event.id, none)}>
     <svg
       viewBox="0 0 {layout.width} {layout.height}"
       role="presentation"
       aria-hidden="true"
-      class.on-camel={spots.pointed is not none and not game.is_won()}
+      class.on-camel={hand.target is not none and not game.is_won()}
       on.click={spots.click(event, none)}
       on.pointerdown={spots.press(event, none)}
       on.pointermove={spots.move(event)}
@@ -65,7 +65,7 @@ view PlacedJar(game: Game, jar: Jar, home: Point, trip: Trip?) {
     <g
       class="jar"
       class.held={hand.held == jar}
-      class.away={hand.held == jar and hand.drag_offset is not none}
+      class.away={hand.held == jar and hand.is_dragging}
       class.traveling={trip is not none}
       style.--start="{hand.drop_offset.x}px {hand.drop_offset.y}px"
       style.--stop="{@stop.x - home.x}px {@stop.y - home.y}px"

@@ -13,7 +13,7 @@
 .movable { cursor: grab; touch-action: none }
 .movable:active { cursor: grabbing }
 .spot:disabled { pointer-events: none }
-.hovered:has(.verb) { background: #ffffff38 }
+.target:has(.verb) { background: #ffffff38 }
 .spot:focus-visible { outline: 3px solid light-dark(#35241a, white) }
 
 .verb {
@@ -28,6 +28,7 @@
   white-space: nowrap;
 }
 
-@media (hover: hover) {
-  .pointed:has(.verb) { background: #ffffff38 }
+/* Where nothing can hover, a finger that slips during a tap lights nothing. */
+@media (hover: none) {
+  .target:not(.in-drag) { background: none }
 }

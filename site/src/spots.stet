@@ -13,8 +13,7 @@ import ./session
 // How far beside a camel a pointer may be, in the picture's units, and still be taken to be on it.
 const near_misses = [0.0, 4.0, 8.0]
 
-// What a click would go to, where the mouse is now.
-pub var pointed: Spot? = none
+const left_mouse_button = 0
 
 pub view SpotButtons(places: Layout) {
   for at, spot in places.spots() key at {
@@ -22,8 +21,8 @@ pub view SpotButtons(places: Layout) {
     <button
       class="plain spot"
       class.movable={spot is :jar(_)}
-      class.hovered={hand.hovered == spot}
-      class.pointed={@pointed == spot and hand.drag_offset is none}
+      class.target={hand.target == spot}
+      class.in-drag={hand.is_dragging}
       style.left="{area.left / width * 100.0}%"
       style.top="{area.top / height * 100.0}%"
       style.width="{(area.right - area.left) / width * 100.0}%"
@@ -46,28 +45,29 @@ pub view SpotButtons(places: Layout) {
   }
 }
 
-// These are for the picture too, with no button, since the last camel's hindquarters are under
-// none.
-pub fn click(event: PointerEvent, button: Spot?) {
+// `area_owner` is the spot whose button got the event. It's none if the picture got it, since the
+// last camel's hindquarters are under no button.
+pub fn click(event: PointerEvent, area_owner: Spot?) {
   is_from_keyboard = event.click_count == 0
-  spot = if is_from_keyboard { button } else { aimed_at(event, button) }
+  spot = if is_from_keyboard { area_owner } else { aimed_at(event, area_owner) }
   if spot is some(touched) { hand.click(touched, is_from_keyboard) }
 }
 
-pub fn press(event: PointerEvent, button: Spot?) {
-  if event.button == 0 { hand.press(button, event.id, point_of(event)) }
+pub fn press(event: PointerEvent, area_owner: Spot?) {
+  if event.button == left_mouse_button { hand.press(area_owner, event.id, point_of(event)) }
 }
 
+// A pressed button gets every move until it's released, so the area is found from the point.
 pub fn move(event: PointerEvent) {
-  @pointed = aimed_at(event, session.places.spot_at(point_of(event)))
-  hand.move(event.id, point_of(event), @pointed, units_per_pixel())
+  point = point_of(event)
+  over = aimed_at(event, session.places.spot_at(point))
+  hand.move(event.id, point, over, units_per_pixel())
 }
 
-pub fn leave() { @pointed = none }
-
-// The nearest camel that's drawn at the pointer or just beside it, or else the button that's there.
-fn aimed_at(event: PointerEvent, button: Spot?) -> Spot? {
-  if button is some(:jar(_) | :well | :palm) { return button }
+// The nearest camel that's drawn at the pointer or just beside it, or else the spot whose area the
+// pointer is in.
+fn aimed_at(event: PointerEvent, area_owner: Spot?) -> Spot? {
+  if area_owner is some(:jar(_) | :well | :palm) { return area_owner }
   scale = units_per_pixel()
   for miss in near_misses {
     for eighth in 0..8 {
@@ -77,7 +77,7 @@ fn aimed_at(event: PointerEvent, button: Spot?) -> Spot? {
     }
   }
 
-  button
+  area_owner
 }
 
 // The browser is asked, since a camel nods and sits down. "Serve" counts as part of its camel.
