@@ -1,6 +1,8 @@
 .sizes { display: flex; align-items: center; gap: 2px }
 
-/* A size has room for two digits, and more as the font grows. Those that don't fit start a new row. */
+/* A size has room for two digits, and a pixel more for each that the font has over 16. Those that
+   don't fit start a new row. The 16.5 is those 16, and half a pixel that keeps twelve sizes in one
+   row at the usual font, in a window that's 320 wide with a scroll bar. */
 .choices {
   display: grid;
   flex: 1;
