@@ -36,8 +36,8 @@ pub type Game {
   pub readonly light: Light,
   pub readonly ledger: Ledger,
   pub readonly drunk: [Liters; max_camels] = [0, 0, 0],
-  // The sizes that were refused as chalk marks, or struck out from the slate.
-  pub readonly wrong_guesses: List<Guess> = [],
+  // The sizes that the player has found to be wrong, by a refused chalk mark or by striking out.
+  pub readonly found_wrong: List<Guess> = [],
   pub readonly moves: Int = 0,
 }
   // The ledger never rules out the truth.
@@ -65,7 +65,7 @@ pub type Game {
 
 pub fn Game.new(deal: Deal, light: Light) -> Game {
   claim result.deal == deal and result.light == light and result.ledger.seen.is_empty()
-  claim result.moves == 0 and result.drunk.sum() == 0 and result.wrong_guesses.is_empty()
+  claim result.moves == 0 and result.drunk.sum() == 0 and result.found_wrong.is_empty()
   claim not result.is_hint_paid
 
   ledger = Ledger(deal.terms)
@@ -82,7 +82,7 @@ pub spec fn Game.is_twin_of(self, other: Game) -> Bool {
     and @light == other.light
     and @moves == other.moves
     and @is_chalked == other.is_chalked
-    and @wrong_guesses == other.wrong_guesses
+    and @found_wrong == other.found_wrong
     and @deal.rations() == other.deal.rations()
     and @drunk == other.drunk
 }
@@ -199,9 +199,9 @@ pub fn Game.play(edit self, act: Act) -> Report {
   }
 
   claim match result {
-    :contradicted(guess) => @wrong_guesses == old @wrong_guesses + [guess]
-    :struck(guesses) => @wrong_guesses == old @wrong_guesses + guesses
-    else => @wrong_guesses == old @wrong_guesses
+    :contradicted(guess) => @found_wrong == old @found_wrong + [guess]
+    :struck(guesses) => @found_wrong == old @found_wrong + guesses
+    else => @found_wrong == old @found_wrong
   }
 
   spec is_free = result is :pointless(_)
@@ -336,14 +336,14 @@ fn Game.chalk(edit self, guess: Guess) -> Report {
   }
 
   if @ledger.can_be(guess.jar, guess.size) { return :unproven(guess) }
-  @wrong_guesses.push(guess)
+  @found_wrong.push(guess)
   :contradicted(guess)
 }
 
 // The slate picks the sizes. They're checked here too, since a save can be written by hand.
 fn Game.strike(edit self, guesses: [Guess]) -> Report {
   ruled_out = guesses.filter(guess => not @ledger.can_be(guess.jar, guess.size))
-  @wrong_guesses.extend(ruled_out)
+  @found_wrong.extend(ruled_out)
   :struck(ruled_out)
 }
 
@@ -362,11 +362,6 @@ fn proven_jars(ledger: Ledger) -> [Bool; max_jars] {
 // Whether the page shows this size crossed out.
 pub fn Game.is_struck(self, guess: Guess) -> Bool {
   claim if result { @deal.sizes[guess.jar] != guess.size }
-  claim every sizes: Sizes {
-    if result and sizes[guess.jar] == guess.size and @ledger.terms.allows(sizes) {
-      not explains(sizes, @ledger.seen)
-    }
-  }
 
   // By day, every size that contradicts the pours is struck. By night, one is only struck once the
   // player has tried it or struck it out, or has chalked its jar.
@@ -379,10 +374,10 @@ pub fn Game.is_struck(self, guess: Guess) -> Bool {
   claim match @light {
     :day => result == is_contradicted
     :night => result
-      == (is_contradicted and (@wrong_guesses.has(guess) or @chalked_size(guess.jar) is not none))
+      == (is_contradicted and (@found_wrong.has(guess) or @chalked_size(guess.jar) is not none))
   }
 
-  is_shown = @light == :day or @is_chalked[guess.jar] or @wrong_guesses.has(guess)
+  is_shown = @light == :day or @is_chalked[guess.jar] or @found_wrong.has(guess)
   is_shown and not @ledger.can_be(guess.jar, guess.size)
 }
 

@@ -57,22 +57,10 @@ pub fn Jars.after(self, move: Move) -> Jars {
   Jars { sizes: @sizes, water }
 }
 
-// How a pour would end.
+// How a pour would end. `observe`, in algebra.stet, claims that this is what becomes of the jars.
 pub fn Jars.outcome(self, from: Jar, to: Jar) -> Outcome {
   room = @sizes[to] - @water[to]
   if @water[from] < room { :ran_dry } else if @water[from] > room { :brimmed } else { :both }
-}
-
-// What a player is told is what became of the two jars, and no other jar is touched.
-pub proof fn outcome_is_truthful(jars: Jars, from: Jar, to: Jar) {
-  require from != to
-
-  spec poured = jars.after(:pour(from, to))
-  claim poured.is_empty(from) == (jars.outcome(from, to) != :brimmed)
-  claim poured.is_full(to) == (jars.outcome(from, to) != :ran_dry)
-  claim every jar in 0..max_jars {
-    jar == from or jar == to or poured.water[jar] == jars.water[jar]
-  }
 }
 
 // Whether any water would move.

@@ -69,8 +69,7 @@ pub fn Layout.area(self, spot: Spot) -> Area {
   }
 }
 
-// The spot whose area has this point. A camel may be drawn outside its own, which spots.stet sees
-// to.
+// This goes by areas alone. A camel is drawn partly outside its own, so spots.stet looks further.
 pub fn Layout.spot_at(self, point: Point) -> Spot? {
   for spot in @spots() {
     area = @area(spot)

@@ -37,7 +37,7 @@ pub data Model {
   wanted: List<Int>,
   pours: List<Pour> = [],
   named_jars: List<Int> = [0],
-  wrong_guesses: List<Guess> = [],
+  found_wrong: List<Guess> = [],
   moves: Int = 0,
   has_asked: Bool = false,
 }
@@ -75,7 +75,7 @@ pub fn Model.play(edit self, act: Act) {
     :offer(jar, camel) => @offer(jar, camel)
     :chalk(guess) => @chalk(guess)
     :strike(guesses) => for guess in guesses {
-      if not sizes_of(guess.jar, @worlds).has(guess.size) { @wrong_guesses.push(guess) }
+      if not sizes_of(guess.jar, @worlds).has(guess.size) { @found_wrong.push(guess) }
     }
     :ask => if not replace(edit @has_asked, true) { @moves += 1 }
   }
@@ -105,7 +105,7 @@ fn Model.offer(edit self, jar: Int, camel: Int) {
 
 fn Model.chalk(edit self, guess: Guess) {
   open = sizes_of(guess.jar, @worlds)
-  if not open.has(guess.size) { @wrong_guesses.push(guess) }
+  if not open.has(guess.size) { @found_wrong.push(guess) }
   if not open.has(guess.size) or open.size > 1 {
     @moves += 1
   } else if not @is_chalked(guess.jar) {

@@ -65,7 +65,7 @@ fn expect_sizes(tab: BrowserTab, model: Model, jar: Int) {
   open = sizes_of(jar, model.worlds)
   var struck = List<Text>()
   for size in model.well.smallest + 1..=model.well.largest {
-    is_told = model.well.light == :day or is_chalked or model.wrong_guesses.has(Guess { jar, size })
+    is_told = model.well.light == :day or is_chalked or model.found_wrong.has(Guess { jar, size })
     if is_told and not open.has(size) { struck.push("{size}") }
   }
 
@@ -151,7 +151,7 @@ fn expect_slate(tab: BrowserTab, model: Model) {
   if well.light == :day { return }
   can_strike = [1, 2, 3].any(
     jar => supposed[jar] is some(size)
-      and not model.wrong_guesses.has(Guess { jar, size })
+      and not model.found_wrong.has(Guess { jar, size })
       and fails_on_paper(well, clues, jar, size)
   )
   expect tab.is_disabled("Strike out") != can_strike

@@ -104,7 +104,7 @@ test "the sizes to strike are those that paper would strike, and the game strike
       }
 
       supposed[jar] = size
-      is_unstruck = well.light == :night and not game.wrong_guesses.has(Guess { jar, size })
+      is_unstruck = well.light == :night and not game.found_wrong.has(Guess { jar, size })
       if is_unstruck and fails_on_paper(well, clues, jar, size) { due.push(Guess { jar, size }) }
     }
 
