@@ -8,6 +8,27 @@ test "the journey begins by day" {
   expect tab.count(css(".sun")) > 0 and tab.count(css(".star")) == 0
 }
 
+test "Town Gate is won just as the README tells it" {
+  tab = open_tab("/")
+  expect message(tab).starts_with("Amber takes 3 liters. Blue takes from 4 to 8.")
+  for (moves, ending, statement, lesson, in_amber) in [
+    ("+A AB", "ran dry", "B > 3", "Nothing new", "0 liters"),
+    ("+A AB", "brimmed", "B < 6", "Rules out 6–8 for Blue", "6 − B liters"),
+    ("-B AB", "ran dry", "2B > 6", "Nothing new", "0 liters"),
+    ("+A AB", "ran dry", "2B > 9", "Rules out 4 for Blue", "0 liters"),
+  ] {
+    make(tab, moves)
+    expect tab.texts(css(".book li:first-child :is(.event, .statement, .lesson)"))
+      == ["Amber into Blue: {ending}", statement, lesson]
+    expect holdings(tab)[0] == in_amber
+  }
+
+  expect tab.texts(css(".chalked")) == ["5"] and holdings(tab)[1] == "4 liters"
+  serve(tab, "Blue", "Zahra")
+  expect message(tab) == "Zahra drank exactly 4 liters."
+  expect tab.texts(css(".score p")) == ["9 moves", "par 9"] and tab.texts(css(".award")) == ["★★★"]
+}
+
 test "only the smallest jar shows its size, and the camel shows its ration" {
   tab = open_tab("/")
   expect tab.texts(css(".pot text")) == ["3", "B"]
