@@ -4,7 +4,7 @@ import test_tabs { BrowserTab, css, open_tab }
 import ./clue { SomeSizes }
 import ./deal { Deal }
 import ./guide
-import ./helpers { journey_at, store_journey }
+import ./helpers { journey_at, store_journey, tally }
 import ./journey { Visit }
 import ./ledger { Guess }
 import ./model { Model, Pour, sizes_of }
@@ -46,7 +46,7 @@ fn expect_page_to_show(tab: BrowserTab, model: Model) {
   rations = model.wanted.filter(liters => liters > 0).map(liters => "{liters}")
   expect tab.texts(css(".ration")) == rations
   expect tab.is_visible("The caravan is watered") == rations.is_empty()
-  expect tab.texts(css(".tally")) == [model.moves.with_noun("move", "moves")]
+  expect tally(tab) == model.moves.with_noun("move", "moves")
   expect_ledger(tab, model)
   expect_slate(tab, model)
   for jar in 0..model.well.jar_count {
